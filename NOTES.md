@@ -1,0 +1,21 @@
+# Notes
+
+## Open questions about the spec
+1. **What does "in order of loan age" mean for the shares?** We take it that the oldest loan gives all the whole lots it can, then the next oldest, and so on. The recall isn't spread pro rata.
+2. **Whose recall does a return settle?** We take "never settles a newer recall while an older one is outstanding" to cover the whole security. So shares from a borrower who was named only in a newer recall settle the older one. That borrower owes less, and the late borrower still owes in full. The other reading, a queue for each loan, would let a newer recall be settled first.
+3. **May an older loan be moved to the end, to take the odd lot?** We say no. With lots of 100, an older loan of 150 and a newer one of 100, a recall of 250 is refused, and the refusal says that 200 is the most.
+4. **Do shares that nobody recalled settle a recall?** We say no. They reduce their loan, and the recall waits for the borrowers who were asked.
+
+## Rules that must always hold
+1. A recall's allocations add up to exactly its quantity, or the recall is refused.
+2. No loan is recalled beyond its open quantity, however many recalls name it.
+3. Every allocation except the last is a multiple of the lot size.
+4. A newer loan is never recalled while an older one has a whole lot left to give.
+5. A return never settles a newer recall while an older one in that security is outstanding.
+6. What the borrowers owe in a security is exactly what its recalls are waiting for.
+7. Reopening the folder gives back everything that was acknowledged, once each, and nothing that was refused or cancelled.
+
+## Other rules
+- Loans that were opened on the same date are recalled in the order they were recorded.
+- A loan that has less than a lot to give is passed over, unless it can finish the recall.
+- A recall's age is its place in the journal.

@@ -1,0 +1,11 @@
+// The facts that a journal records. Ids and the names of securities are the lending system's own.
+
+import time { Date }
+
+// A number of shares.
+pub type Quantity = Int where it >= 1
+
+pub data Loan { id: Text, security: Text, borrower: Text, opened: Date, quantity: Quantity }
+
+// One loan's part of a recall.
+pub data Allocation { loan: Text, quantity: Quantity }

@@ -10,21 +10,84 @@ pub data Balance { loan: Text, opened: Date, open: Int, recalled: Int } where 0 
 // The loans can't meet a recall. They could meet one for `most` shares, or for any fewer.
 pub data Shortfall { most: Int }
 
-fn Balance.available(self) -> Int { @open - @recalled }
+// The most that these loans can give if none of them gives an odd lot.
+spec fn in_whole_lots(loans: [Balance], lot_size: Quantity) -> Int {
+  loans.sum(loan => (loan.open - loan.recalled) / lot_size * lot_size)
+}
+
+// Whether some loan could be the last, once the older ones have given all their whole lots.
+pub spec fn can_meet(loans: [Balance], quantity: Int, lot_size: Quantity) -> Bool {
+  any last in 0..loans.size {
+    quantity <= in_whole_lots(loans[..last], lot_size) + loans[last].open - loans[last].recalled
+  }
+}
+
+pub spec fn has_distinct_ids(loans: [Balance]) -> Bool {
+  every a in 0..loans.size {
+    every b in 0..a { loans[a].loan != loans[b].loan }
+  }
+}
+
+// All that `allocations` ask of one loan.
+pub spec fn asked_of(loan: Str, allocations: [Allocation]) -> Int {
+  allocations.sum(part => if part.loan == loan { part.quantity } else { 0 })
+}
+
+spec fn left_after(loan: Balance, allocations: [Allocation]) -> Int {
+  loan.open - loan.recalled - asked_of(loan.loan, allocations)
+}
+
+// Rules 1 to 4 of NOTES.md, for a split of `quantity` shares among `loans`.
+pub spec fn is_lawful(
+  allocations: [Allocation],
+  loans: [Balance],
+  quantity: Int,
+  lot_size: Quantity,
+) -> Bool {
+  allocations.sum(part => part.quantity) == quantity
+    and every part in allocations {
+      any loan in loans { loan.loan == part.loan }
+    }
+    and every loan in loans { left_after(loan, allocations) >= 0 }
+    and every at in 0..allocations.size - 1 { allocations[at].quantity % lot_size == 0 }
+    and every newer in 0..loans.size {
+      every older in 0..newer {
+        asked_of(loans[newer].loan, allocations) == 0
+          or left_after(loans[older], allocations) < lot_size
+      }
+    }
+}
 
 // Returns the shares that each loan gives, as far as the loan that finishes the recall. `loans` has
 // the oldest first.
 pub fn shares_by_age(loans: [Balance], quantity: Quantity, lot_size: Quantity) -> List<Int> {
+  claim succeeds == can_meet(loans, quantity, lot_size)
+  claim if succeeds { 1 <= result.size <= loans.size and result.sum() == quantity }
+  claim if succeeds { result[result.size - 1] > 0 }
+  claim if succeeds {
+    every at, share in result { 0 <= share and loans[at].recalled + share <= loans[at].open }
+  }
+
+  // Each loan before the last gives whole lots, and has no whole lot left afterward.
+  claim if succeeds {
+    every at in 0..result.size - 1 {
+      result[at] % lot_size == 0 and loans[at].open - loans[at].recalled - result[at] < lot_size
+    }
+  }
+
   var shares = List<Int>(), left: Int = quantity, most = 0
-  for loan in loans {
-    available = loan.available()
+  for at, loan in loans {
+    invariant shares.size == at and left >= 1 and shares.sum() + left == quantity
+    invariant shares.sum() == in_whole_lots(loans[..at], lot_size)
+
+    available = loan.open - loan.recalled
     if left <= available {
       shares.push(left)
       return shares
     }
 
     most = max(most, quantity - left + available)
-    whole_lots = available - available % lot_size
+    whole_lots = available / lot_size * lot_size
     shares.push(whole_lots)
     left -= whole_lots
   }
@@ -33,11 +96,40 @@ pub fn shares_by_age(loans: [Balance], quantity: Quantity, lot_size: Quantity) -
 }
 
 // Names the loan that gives each of `shares`, and leaves out those that give nothing.
-pub fn allocations_of(loans: [Balance], shares: [Int]) -> List<Allocation> {
+fn allocations_of(loans: [Balance], shares: [Int]) -> List<Allocation> {
   require shares.size <= loans.size
+  proved require every share in shares { share >= 0 }
+
+  claim result.sum(part => part.quantity) == shares.sum()
+  claim every part in result {
+    any loan in loans { loan.loan == part.loan }
+  }
+
+  claim every at in 0..result.size - 1 {
+    any from in 0..shares.size - 1 { result[at].quantity == shares[from] }
+  }
+
+  claim if has_distinct_ids(loans) {
+    every at, loan in loans { asked_of(loan.loan, result) == (shares.get(at) else 0) }
+  }
 
   var allocations = List<Allocation>()
   for at, quantity in shares {
+    invariant allocations.sum(part => part.quantity) == shares[..at].sum()
+    invariant every part in allocations {
+      any from in 0..at { part.quantity == shares[from] }
+    }
+
+    invariant every done in 0..allocations.size - 1 {
+      any from in 0..at - 1 { allocations[done].quantity == shares[from] }
+    }
+
+    invariant if has_distinct_ids(loans) {
+      every other, loan in loans {
+        asked_of(loan.loan, allocations) == if other < at { shares[other] } else { 0 }
+      }
+    }
+
     if quantity > 0 {
       allocations.push(Allocation { loan: loans[at].loan, quantity })
     }
@@ -47,5 +139,8 @@ pub fn allocations_of(loans: [Balance], shares: [Int]) -> List<Allocation> {
 }
 
 pub fn allocate(loans: [Balance], quantity: Quantity, lot_size: Quantity) -> List<Allocation> {
+  claim succeeds == can_meet(loans, quantity, lot_size)
+  claim if succeeds and has_distinct_ids(loans) { is_lawful(result, loans, quantity, lot_size) }
+
   allocations_of(loans, shares_by_age(loans, quantity, lot_size))
 }

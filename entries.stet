@@ -9,3 +9,6 @@ pub data Loan { id: Text, security: Text, borrower: Text, opened: Date, quantity
 
 // One loan's part of a recall.
 pub data Allocation { loan: Text, quantity: Quantity }
+
+// A lender's demand for shares. `lot_size` is the security's board lot at the time.
+pub data Recall { id: Text, security: Text, quantity: Quantity, lot_size: Quantity }

@@ -12,3 +12,9 @@ pub data Allocation { loan: Text, quantity: Quantity }
 
 // A lender's demand for shares. `lot_size` is the security's board lot at the time.
 pub data Recall { id: Text, security: Text, quantity: Quantity, lot_size: Quantity }
+
+// Shares that a borrower has given back on one loan.
+pub data Return { id: Text, loan: Text, quantity: Quantity }
+
+// The part of a return that went to one recall.
+pub data Settlement { recall: Text, quantity: Quantity }

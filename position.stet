@@ -1,11 +1,12 @@
 // The live balances in one security. Closed loans and settled recalls aren't kept here, so a long
 // history doesn't slow a split or a return.
 
-import ./entries { Loan, Quantity, Recall }
+import ./entries { Loan, Recall, Return, Settlement }
+import ./settling { Outstanding, deduct, is_oldest_first, settle, spares_newer }
 import ./splitting { Balance, allocate, asked_of, has_distinct_ids, shares_by_age }
 
-// The shares that a recall is still waiting for.
-pub data Outstanding { recall: Text, quantity: Quantity }
+// A return is for more shares than its loan has open.
+pub data Excess { open: Int }
 
 // Both lists have the oldest first.
 pub type Position {
@@ -54,4 +55,53 @@ pub fn Position.add_recall(edit self, recall: Recall) {
   shares = shares_by_age(@loans, recall.quantity, recall.lot_size)
   for at, share in shares { @loans[at].recalled += share }
   @recalls.push(Outstanding { recall: recall.id, quantity: recall.quantity })
+}
+
+// Returns what a return would settle. Only shares that were recalled from its loan settle anything,
+// and they go to the security's oldest recalls, whichever loans those named.
+pub fn Position.settlements_for(self, returned: Return) -> List<Settlement> {
+  claim succeeds
+    == @loans.any(loan => loan.loan == returned.loan and returned.quantity <= loan.open)
+  claim if succeeds { is_oldest_first(result, @recalls) }
+  claim if succeeds {
+    every loan in @loans {
+      loan.loan != returned.loan
+        or result.sum(part => part.quantity) == min(returned.quantity, loan.recalled)
+    }
+  }
+
+  loan = @loans[@place_of(returned)]
+  settle(@recalls, min(returned.quantity, loan.recalled))
+}
+
+// Takes a return off its loan, and off the recalls that `settlements_for` gives for it.
+pub fn Position.add_return(edit self, returned: Return) {
+  claim succeeds
+    == (old @loans).any(loan => loan.loan == returned.loan and returned.quantity <= loan.open)
+  claim if fails { identical(self, old self) }
+  claim spares_newer(old @recalls, @recalls)
+  claim if succeeds {
+    @recalls.sum(recall => recall.quantity)
+      == (old @recalls).sum(recall => recall.quantity)
+        - (old self).settlements_for(returned).sum(part => part.quantity)
+  }
+
+  claim if succeeds {
+    @loans.sum(loan => loan.open) == (old @loans).sum(loan => loan.open) - returned.quantity
+  }
+
+  at = @place_of(returned)
+  settled = min(returned.quantity, @loans[at].recalled)
+  settlements = settle(@recalls, settled)
+  deduct(edit @recalls, settlements)
+  @loans[at].recalled -= settled
+  @loans[at].open -= returned.quantity
+  if @loans[at].open == 0 { _ = @loans.remove(at) }
+}
+
+// Finds a return's loan, and checks that it has that many shares open.
+fn Position.place_of(self, returned: Return) -> Int {
+  at = @loans.find_where(loan => loan.loan == returned.loan) else fail Excess { open: 0 }
+  if returned.quantity > @loans[at].open { fail Excess { open: @loans[at].open } }
+  at
 }

@@ -1,4 +1,5 @@
 import time { Date }
+import ./entries { Quantity }
 import ./splitting { Shortfall }
 
 // Returns a position with a loan for each id, day of January and quantity.
@@ -30,4 +31,50 @@ test "a second recall takes only what the first one left" {
   position.add_recall(recall_of("second", 200))
   expect position.loans.map(loan => loan.recalled) == [200, 300]
   expect position.recalls.map(recall => recall.recall) == ["first", "second"]
+}
+
+// Makes a return, and gives what it settled as "recall:quantity" for each recall.
+fn Position.give_back(edit self, loan: Str, quantity: Quantity) -> Text {
+  returned = Return { id: "T", loan, quantity }
+  settlements = @settlements_for(returned)
+  @add_return(returned)
+  settlements.map(part => "{part.recall}:{part.quantity}").join(" ")
+}
+
+test "partial returns settle the oldest recall first" {
+  var position = position_of([("a", 1, 1000)])
+  for id in ["first", "second", "third"] { position.add_recall(recall_of(id, 200)) }
+
+  expect position.give_back("a", 50) == "first:50"
+  expect position.give_back("a", 150) == "first:150"
+  expect position.give_back("a", 230) == "second:200 third:30"
+  expect position.recalls == [Outstanding { recall: "third", quantity: 170 }]
+  expect position.loans.map(loan => (loan.open, loan.recalled)) == [(570, 170)]
+}
+
+test "a borrower who was named only in a newer recall settles the older one" {
+  var position = position_of([("a", 1, 100), ("b", 2, 100)])
+  position.add_recall(recall_of("first", 100))
+  position.add_recall(recall_of("second", 100))
+
+  expect position.give_back("b", 100) == "first:100"
+  expect position.loans.map(loan => (loan.loan, loan.recalled)) == [("a", 100)]
+  expect position.give_back("a", 100) == "second:100"
+  expect position.loans.is_empty() and position.recalls.is_empty()
+}
+
+test "shares that nobody recalled only reduce their loan" {
+  var position = position_of([("a", 1, 300), ("b", 2, 300)])
+  position.add_recall(recall_of("first", 100))
+
+  expect position.give_back("b", 120) == ""
+  expect position.give_back("a", 250) == "first:100"
+  expect position.loans.map(loan => (loan.open, loan.recalled)) == [(50, 0), (180, 0)]
+}
+
+test "a loan can't give back more than it has open" {
+  var position = position_of([("a", 1, 300)])
+  expect position.give_back("a", 301) fails Excess { open: 300 }
+  expect position.give_back("a", 300) == ""
+  expect position.give_back("a", 1) fails Excess { open: 0 }
 }

@@ -1,0 +1,61 @@
+// Decides which recalls get the shares that come back.
+
+import ./entries { Quantity, Settlement }
+
+// The shares that a recall is still waiting for.
+pub data Outstanding { recall: Text, quantity: Quantity }
+
+// Whether `settlements` go to the first of `recalls` in order, give none more than it's waiting
+// for, and move on from one only when it's settled in full.
+pub spec fn is_oldest_first(settlements: [Settlement], recalls: [Outstanding]) -> Bool {
+  settlements.size <= recalls.size and every at, part in settlements {
+    part.recall == recalls[at].recall
+      and part.quantity <= recalls[at].quantity
+      and (part.quantity == recalls[at].quantity or at == settlements.size - 1)
+  }
+}
+
+// `recalls` has the oldest first.
+pub fn settle(recalls: [Outstanding], quantity: Int) -> List<Settlement> {
+  proved require 0 <= quantity <= recalls.sum(recall => recall.quantity)
+
+  claim result.sum(part => part.quantity) == quantity
+  claim is_oldest_first(result, recalls)
+
+  var settlements = List<Settlement>(), left = quantity
+  for at, recall in recalls {
+    invariant settlements.size == at and left >= 0
+    invariant left == quantity - recalls[..at].sum(done => done.quantity)
+    invariant left == quantity - settlements.sum(part => part.quantity)
+
+    if left == 0 { break }
+    settlements.push(Settlement { recall: recall.recall, quantity: min(left, recall.quantity) })
+    if left <= recall.quantity { break }
+    left -= recall.quantity
+  }
+
+  settlements
+}
+
+// Takes `settlements` off the front of `recalls`, and drops the recalls that they finish.
+pub fn deduct(edit recalls: List<Outstanding>, settlements: [Settlement]) {
+  proved require is_oldest_first(settlements, recalls)
+
+  claim recalls.sum(recall => recall.quantity)
+    == (old recalls).sum(recall => recall.quantity) - settlements.sum(part => part.quantity)
+  claim spares_newer(old recalls, recalls)
+
+  last = settlements.last() else return
+  recalls.remove_range(0, settlements.size - 1)
+  left = recalls[0].quantity - last.quantity
+  if left > 0 { recalls[0].quantity = left } else { _ = recalls.remove(0) }
+}
+
+// Whether every recall that's newer than the oldest one still outstanding is just as it was.
+pub spec fn spares_newer(before: [Outstanding], after: [Outstanding]) -> Bool {
+  gone = before.size - after.size
+  gone >= 0 and every at, recall in after {
+    recall.recall == before[gone + at].recall
+      and (at == 0 or recall.quantity == before[gone + at].quantity)
+  }
+}

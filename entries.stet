@@ -18,3 +18,11 @@ pub data Return { id: Text, loan: Text, quantity: Quantity }
 
 // The part of a return that went to one recall.
 pub data Settlement { recall: Text, quantity: Quantity }
+
+// The allocations have the oldest loan first.
+pub data RecallEntry { recall: Recall, allocations: List<Allocation> }
+
+// The settlements have the oldest recall first. They leave out any shares that weren't recalled.
+pub data ReturnEntry { returned: Return, settlements: List<Settlement> }
+
+pub type Entry = loan(Loan) | recall(RecallEntry) | returned(ReturnEntry)

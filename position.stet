@@ -25,7 +25,7 @@ pub fn Position.new() -> Position { Position {} }
 
 // A loan may be recorded late, so it goes in by its date, after any others of that date.
 pub fn Position.add_loan(edit self, loan: Loan) {
-  require @loans.all(other => other.loan != loan.id)
+  proved require every other in @loans { other.loan != loan.id }
 
   at = @loans.find_where(other => other.opened > loan.opened) else @loans.size
   @loans.insert(at, Balance {

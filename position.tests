@@ -1,20 +1,12 @@
-import time { Date }
 import ./entries { Quantity }
+import ./samples { loan_of, recall_of }
 import ./splitting { Shortfall }
 
 // Returns a position with a loan for each id, day of January and quantity.
 fn position_of(loans: [(Str, Int, Int)]) -> Position {
   var position = Position.new()
-  for (id, day, quantity) in loans {
-    opened = Date { year: 2027, month: 1, day }
-    position.add_loan(Loan { id, security: "ACME", borrower: "Birch", opened, quantity })
-  }
-
+  for (id, day, quantity) in loans { position.add_loan(loan_of(id, day, quantity)) }
   position
-}
-
-fn recall_of(id: Str, quantity: Quantity) -> Recall {
-  Recall { id, security: "ACME", quantity, lot_size: 100 }
 }
 
 test "loans are kept by date, and those of one date in the order they came" {

@@ -1,0 +1,167 @@
+// The state that a journal's entries add up to. New entries and replayed ones take the same path.
+
+import ./entries { Allocation, Entry, Loan, Recall, RecallEntry, Return, ReturnEntry, Settlement }
+import ./position { Excess, Position }
+import ./settling { Outstanding, is_oldest_first }
+import ./splitting { Balance, Shortfall, allocate, can_meet, is_lawful }
+
+// Why the rules don't allow something. A refusal changes nothing.
+pub type Refusal =
+  | duplicate_id(Text)
+  | unknown_loan(Text)
+  | cannot_split(most: Int)  // A recall for `most` shares, or for fewer, could be met.
+  | exceeds_loan(open: Int)
+  | stale  // The allocations or settlements aren't the ones that the balances now call for.
+
+Refusal is Shown {
+  fn text(self) -> Text {
+    match self {
+      :duplicate_id(id) => "{id} is already in the journal"
+      :unknown_loan(id) => "there's no loan {id} in the journal"
+      :cannot_split(most) => "the open loans can meet a recall of at most {most} shares"
+      :exceeds_loan(open) => "the loan has only {open} shares open"
+      :stale => "the shares aren't divided as the balances now call for"
+    }
+  }
+}
+
+// `open` is what the borrower still holds, and `recalled` is the part of it that they owe.
+pub data LoanState { loan: Loan, open: Int, recalled: Int }
+
+// `outstanding` is what the recall is still waiting for, which is 0 once it's settled.
+pub data RecallState { recall: Recall, allocations: List<Allocation>, outstanding: Int }
+
+// Positions are kept by security, and the rest by id, in the order they were recorded.
+pub type Book {
+  positions: Map<Text, Position> = Map(),
+  loans: Map<Text, Loan> = Map(),
+  recalls: Map<Text, RecallEntry> = Map(),
+  returns: Map<Text, ReturnEntry> = Map(),
+}
+  claim every _, position in @positions {
+    every balance in position.loans { @loans.has(balance.loan) }
+  }
+
+internal fn Book.new() -> Book { Book {} }
+
+pub fn Book.loan(self, id: Str) -> LoanState? { @state_of_loan(try @loans.get(id)) }
+
+pub fn Book.recall(self, id: Str) -> RecallState? { @state_of_recall(try @recalls.get(id)) }
+
+// Returns what the return with this id settled.
+pub fn Book.settlements(self, id: Str) -> List<Settlement>? { (try @returns.get(id)).settlements }
+
+// Returns every loan, open or closed, in the order they were recorded.
+pub fn Book.all_loans(self) -> List<LoanState> { @loans.map((_, loan) => @state_of_loan(loan)) }
+
+// Returns every recall, outstanding or settled, with the oldest first.
+pub fn Book.all_recalls(self) -> List<RecallState> {
+  @recalls.map((_, entry) => @state_of_recall(entry))
+}
+
+fn Book.state_of_loan(self, loan: Loan) -> LoanState {
+  match @balances(loan.security).first_where(balance => balance.loan == loan.id) {
+    some(balance) => LoanState { loan, open: balance.open, recalled: balance.recalled }
+    none => LoanState { loan, open: 0, recalled: 0 }  // It's closed.
+  }
+}
+
+fn Book.state_of_recall(self, entry: RecallEntry) -> RecallState {
+  waiting = @outstanding(entry.recall.security).first_where(it => it.recall == entry.recall.id)
+  RecallState {
+    recall: entry.recall,
+    allocations: entry.allocations,
+    outstanding: waiting?.quantity else 0,
+  }
+}
+
+// Returns a security's open loans, with the oldest first.
+internal fn Book.balances(self, security: Str) -> [Balance] {
+  position = @positions.get(security) else return []
+  position.loans
+}
+
+// Returns a security's outstanding recalls, with the oldest first.
+fn Book.outstanding(self, security: Str) -> [Outstanding] {
+  position = @positions.get(security) else return []
+  position.recalls
+}
+
+internal fn Book.allocations_for(self, recall: Recall) -> List<Allocation> fails Refusal {
+  spec loans = @balances(recall.security)
+
+  claim succeeds
+    == (not @recalls.has(recall.id) and can_meet(loans, recall.quantity, recall.lot_size))
+  claim if succeeds { is_lawful(result, loans, recall.quantity, recall.lot_size) }
+
+  if @recalls.has(recall.id) { fail :duplicate_id(recall.id) }
+  allocate(
+    @balances(recall.security),
+    recall.quantity,
+    recall.lot_size,
+  ) catch Shortfall(shortfall) {
+    fail :cannot_split(shortfall.most)
+  }
+}
+
+internal fn Book.settlements_for(self, returned: Return) -> List<Settlement> fails Refusal {
+  claim if succeeds {
+    @loans.get(returned.loan) is some(loan) and is_oldest_first(result, @outstanding(loan.security))
+  }
+
+  if @returns.has(returned.id) { fail :duplicate_id(returned.id) }
+  loan = @loans.get(returned.loan) else fail :unknown_loan(returned.loan)
+  position = @positions.get(loan.security) else panic("each loan's security has a position")
+  position.settlements_for(returned) catch Excess(excess) { fail :exceeds_loan(excess.open) }
+}
+
+// Fails unless `entry` is just what the rules give for the book as it stands.
+internal fn Book.check(self, entry: Entry) fails Refusal {
+  claim if succeeds { @is_lawful(entry) }
+
+  match entry {
+    :loan(loan) => if @loans.has(loan.id) { fail :duplicate_id(loan.id) }
+    :recall(split) => if split.allocations != @allocations_for(split.recall) { fail :stale }
+    :returned(receipt) => if receipt.settlements != @settlements_for(receipt.returned) {
+      fail :stale
+    }
+  }
+}
+
+// Whether `entry` keeps rules 1 to 5 of NOTES.md.
+internal spec fn Book.is_lawful(self, entry: Entry) -> Bool {
+  match entry {
+    :loan(_) => true
+    :recall(RecallEntry { recall, allocations }) =>
+      is_lawful(allocations, @balances(recall.security), recall.quantity, recall.lot_size)
+    :returned(ReturnEntry { returned, settlements }) => @loans.get(returned.loan) is some(loan)
+      and is_oldest_first(settlements, @outstanding(loan.security))
+  }
+}
+
+internal fn Book.apply(edit self, entry: Entry) fails Refusal {
+  claim if succeeds { (old self).is_lawful(entry) } else { identical(self, old self) }
+
+  @check(entry)
+  match entry {
+    :loan(loan) => {
+      @positions.get_or_insert(loan.security, Position.new()).add_loan(loan)
+      @loans[loan.id] = loan
+    }
+    :recall(split) => {
+      @positions[split.recall.security].add_recall(split.recall) catch _ {
+        panic("the recall was just checked")
+      }
+
+      @recalls[split.recall.id] = split
+    }
+    :returned(receipt) => {
+      security = @loans[receipt.returned.loan].security
+      @positions[security].add_return(receipt.returned) catch _ {
+        panic("the return was just checked")
+      }
+
+      @returns[receipt.returned.id] = receipt
+    }
+  }
+}

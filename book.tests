@@ -1,0 +1,65 @@
+import ./samples { loan_of, recall_of }
+
+fn Book.add_recall(edit self, recall: Recall) {
+  @apply(:recall(RecallEntry { recall, allocations: @allocations_for(recall) }))
+}
+
+fn Book.add_return(edit self, returned: Return) {
+  @apply(:returned(ReturnEntry { returned, settlements: @settlements_for(returned) }))
+}
+
+fn book_of(loans: [Loan]) -> Book {
+  var book = Book.new()
+  for loan in loans { book.apply(:loan(loan)) }
+  book
+}
+
+test "securities don't mix" {
+  var book = book_of([loan_of("a", 1, 100), loan_of("z", 2, 500, "ZINC")])
+  expect book.add_recall(recall_of("R1", 200)) fails :cannot_split(100)
+  expect book.add_recall(recall_of("R1", 1, "NONE")) fails :cannot_split(0)
+
+  book.add_recall(recall_of("R1", 100))
+  book.add_recall(recall_of("R2", 300, "ZINC"))
+  book.add_return(Return { id: "T1", loan: "z", quantity: 120 })
+  expect book.all_recalls().map(state => state.outstanding) == [100, 180]
+  expect book.all_loans().map(state => (state.open, state.recalled)) == [(100, 100), (380, 180)]
+}
+
+test "a closed loan and a settled recall can still be looked up, and their ids stay taken" {
+  loan = loan_of("a", 1, 100)
+  recall = recall_of("R1", 100)
+  returned = Return { id: "T1", loan: "a", quantity: 100 }
+  var book = book_of([loan])
+  book.add_recall(recall)
+  book.add_return(returned)
+
+  allocations: List<Allocation> = [Allocation { loan: "a", quantity: 100 }]
+  expect book.loan("a") == LoanState { loan, open: 0, recalled: 0 }
+  expect book.recall("R1") == RecallState { recall, allocations, outstanding: 0 }
+  expect book.settlements("T1") is some(parts)
+    and parts == [Settlement { recall: "R1", quantity: 100 }]
+  expect book.loan("b") is none and book.recall("R2") is none and book.settlements("T2") is none
+
+  expect book.apply(:loan(loan_of("a", 1, 100, "ZINC"))) fails :duplicate_id("a")
+  expect book.add_recall(recall) fails :duplicate_id("R1")
+  expect book.add_return(returned) fails :duplicate_id("T1")
+}
+
+test "a return needs a loan with that many shares open" {
+  var book = book_of([loan_of("a", 1, 100)])
+  expect book.add_return(Return { id: "T1", loan: "b", quantity: 1 }) fails :unknown_loan("b")
+  expect book.add_return(Return { id: "T1", loan: "a", quantity: 101 }) fails :exceeds_loan(100)
+}
+
+test "an entry that divides its shares another way is refused" {
+  var book = book_of([loan_of("a", 1, 200), loan_of("b", 2, 200)])
+  allocations: List<Allocation> = [Allocation { loan: "b", quantity: 100 }]
+  expect book.apply(:recall(RecallEntry { recall: recall_of("R1", 100), allocations })) fails :stale
+
+  book.add_recall(recall_of("R1", 100))
+  book.add_recall(recall_of("R2", 100))
+  returned = Return { id: "T1", loan: "a", quantity: 50 }
+  settlements: List<Settlement> = [Settlement { recall: "R2", quantity: 50 }]
+  expect book.apply(:returned(ReturnEntry { returned, settlements })) fails :stale
+}

@@ -1,5 +1,6 @@
 // The facts that a journal records. Ids and the names of securities are the lending system's own.
 
+import json { Json }
 import time { Date }
 
 // A number of shares.
@@ -26,3 +27,4 @@ pub data RecallEntry { recall: Recall, allocations: List<Allocation> }
 pub data ReturnEntry { returned: Return, settlements: List<Settlement> }
 
 pub type Entry = loan(Loan) | recall(RecallEntry) | returned(ReturnEntry)
+pub Entry is Json { tag = :member("type") }

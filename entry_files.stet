@@ -1,0 +1,87 @@
+// Keeps each entry in a file of its own, which is named for its number and never changed.
+//
+// A file gets its name only once it's whole and on the disk, and only if that name is free. So a
+// crash can't leave half an entry, and two writers can't both add the same number.
+
+import crc
+import grants
+import io
+import json { Json, RawJson }
+import ./book { Refusal }
+import ./entries { Entry }
+
+// The folder doesn't hold a journal that can be replayed. `number` is the first entry at fault.
+pub data Damage { number: Int, fault: Fault }
+
+pub type Fault = missing | unreadable(Text) | against_rules(Refusal)
+
+Damage is Shown {
+  fn text(self) -> Text {
+    match @fault {
+      :missing => "{file_name(@number)} is missing from the journal"
+      :unreadable(why) => "{file_name(@number)} can't be read as an entry: {why}"
+      :against_rules(refusal) => "{file_name(@number)} breaks the rules: {refusal}"
+    }
+  }
+}
+
+// Another writer added an entry just ahead of this one, which wasn't recorded. Try again.
+pub data Conflict {}
+
+Conflict is Shown {
+  fn text(self) -> Text { "another writer added to the journal first" }
+}
+
+// What a file holds. The checksum is of the entry's exact text.
+data Envelope is Json { number: Int, entry: RawJson, crc32: u32 }
+
+fn file_name(number: Int) -> Text { "{number.zero_pad(12)}.json" }
+
+// Returns none for any other file, such as a temporary one that a crash left.
+fn number_in(name: Str) -> Int? {
+  number = try (try name.strip_suffix(".json")).to_int()
+  if number >= 1 and file_name(number) == name { number } else { none }
+}
+
+fn encode(number: Int, entry: Entry) -> Text {
+  raw = json.encode_raw(entry)
+  json.encode(Envelope { number, entry: raw, crc32: crc.crc32(0, raw.text()) }) + "\n"
+}
+
+fn decode(number: Int, contents: [u8]) -> Entry fails Damage {
+  {
+    envelope = json.decode_saved<Envelope>(contents)
+    if envelope.number != number { fail unreadable(number, "it holds entry {envelope.number}") }
+    if envelope.crc32 != crc.crc32(0, envelope.entry.text()) {
+      fail unreadable(number, "its checksum is wrong")
+    }
+
+    json.decode_saved<Entry>(envelope.entry.text())
+  } catch json.Error(error) {
+    fail unreadable(number, "{error}")
+  }
+}
+
+fn unreadable(number: Int, why: Str) -> Damage { Damage { number, fault: :unreadable(why) } }
+
+// Returns the highest number in the folder, or 0 if it has no entries.
+pub fn last_number(folder: grants.Readable) -> Int {
+  folder.list_names(".").filter_map(name => number_in(name)).max() else 0
+}
+
+// Returns none if the folder has no entry with that number.
+pub fn load(folder: grants.Readable, number: Int) -> Entry? {
+  contents = folder.read(file_name(number)) catch io.Error { reason: :missing, .. } { return none }
+  decode(number, contents)
+}
+
+// If this fails with an io.Error, the entry may still have been saved.
+pub fn save(folder: grants.Writable, number: Int, entry: Entry) {
+  folder.save_new(file_name(number), encode(number, entry)) catch io.Error { reason: :exists, .. } {
+    fail Conflict {}
+  }
+}
+
+// Makes sure that an entry will survive a power cut. One that can be read may not yet, if its
+// writer stopped between naming the file and syncing the folder.
+pub fn make_durable(folder: grants.Writable, number: Int) { folder.sync_parent(file_name(number)) }

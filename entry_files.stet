@@ -75,6 +75,8 @@ pub fn load(folder: grants.Readable, number: Int) -> Entry? {
   decode(number, contents)
 }
 
+pub fn has(folder: grants.Readable, number: Int) -> Bool { folder.exists(file_name(number)) }
+
 // If this fails with an io.Error, the entry may still have been saved.
 pub fn save(folder: grants.Writable, number: Int, entry: Entry) {
   folder.save_new(file_name(number), encode(number, entry)) catch io.Error { reason: :exists, .. } {

@@ -4,12 +4,6 @@ import ./samples { loan_of, recall_of }
 
 with Fs, Disk, FileInfo, FileControl = FakeDisk.new()
 
-fn empty_folder() -> grants.Writable {
-  folder = grants.fake_folder()
-  folder.make_folders(".")
-  folder
-}
-
 test "any entry reads back as it was written" (number: Int, entry: Entry) {
   expect decode(number, encode(number, entry)) == entry
 }
@@ -48,7 +42,7 @@ test "a file that was given another entry's name is refused" {
 }
 
 test "an entry is never replaced" {
-  folder = empty_folder()
+  folder = grants.fake_folder()
   first = Entry.loan(loan_of("L1", 4, 250))
   expect load(folder.readable, 1) is none
 
@@ -58,7 +52,7 @@ test "an entry is never replaced" {
 }
 
 test "other files in the folder aren't taken for entries" {
-  folder = empty_folder()
+  folder = grants.fake_folder()
   for name in ["notes.txt", "9.json", "000000000009.json.tmp", "+00000000009.json"] {
     folder.save(name, "")
   }

@@ -1,0 +1,120 @@
+import io
+import system { FakeDisk }
+import ./samples { loan_of, recall_of }
+
+with Fs, Disk, FileInfo, FileControl = FakeDisk.new()
+
+fn reopen() -> Journal { Journal.open(grants.fake_folder()) }
+
+// Returns a new journal with an older loan "a" of 250 shares, and a newer loan "b" of 300.
+fn two_loans() -> Journal {
+  var journal = reopen()
+  journal.record_loan(loan_of("b", 9, 300))
+  journal.record_loan(loan_of("a", 4, 250))
+  journal
+}
+
+fn Journal.recall(edit self, id: Str, quantity: Quantity) {
+  split = @split(recall_of(id, quantity))
+  @commit(take split)
+}
+
+fn Journal.owed(self) -> List<(Text, Int)> {
+  @book.all_loans().map(state => (state.loan.id, state.recalled))
+}
+
+test "reopening the folder rebuilds every loan and recall" {
+  var journal = two_loans()
+  journal.recall("R1", 330)
+  journal.recall("R2", 120)
+  settlements = journal.record_return(Return { id: "T1", loan: "b", quantity: 250 })
+  expect settlements == [Settlement { recall: "R1", quantity: 250 }]
+
+  reopened = reopen()
+  expect reopened.size == 5 and reopened.book == journal.book
+  expect reopened.owed() == [("b", 0), ("a", 200)]
+  expect reopened.book.all_recalls().map(state => state.outstanding) == [80, 120]
+}
+
+test "a cancelled split and a refused recall leave no trace" {
+  var journal = two_loans()
+  split = journal.split(recall_of("R1", 330))
+  allocations = split.allocations.map(part => (part.loan, part.quantity))
+  split.cancel()
+  expect allocations == [("a", 200), ("b", 130)]
+  expect journal.recall("R1", 501) fails :cannot_split(500)
+  expect reopen().size == 2 and journal.owed() == [("b", 0), ("a", 0)]
+
+  journal.recall("R1", 500)
+  expect journal.owed() == [("b", 300), ("a", 200)]
+}
+
+test "of two splits that want the same shares, only one is committed" {
+  var journal = two_loans()
+  first = journal.split(recall_of("R1", 200))
+  journal.recall("R2", 200) catch _ { panic("the first split reserves nothing") }
+  expect journal.commit(take first) fails :stale
+
+  journal.recall("R1", 200)
+  expect reopen().owed() == [("b", 200), ("a", 200)]
+}
+
+test "a split isn't committed once its shares have come back" {
+  var journal = two_loans()
+  split = journal.split(recall_of("R1", 500))
+  _ = journal.record_return(Return { id: "T1", loan: "b", quantity: 1 }) catch _ {
+    panic("b is open")
+  }
+
+  expect journal.commit(take split) fails :cannot_split(499)
+}
+
+test "a journal sees what another writer added" {
+  var journal = two_loans(), other = reopen()
+  other.recall("R1", 200)
+  expect journal.recall("R1", 200) fails :duplicate_id("R1")
+
+  journal.recall("R2", 200)
+  other.refresh()
+  expect other.book == journal.book and other.owed() == [("b", 200), ("a", 200)]
+}
+
+test "an auditor replays the entries in order, with only a right to read" {
+  var journal = two_loans()
+  journal.recall("R1", 100)
+
+  var seen = List<(Int, Entry)>()
+  changes = Fs.changes_tried
+  book = replay(grants.fake_folder().readable, (number, entry) => seen.push((number, entry)))
+  expect book == journal.book and Fs.changes_tried == changes
+  expect seen.map(((number, _)) => number) == [1, 2, 3]
+  expect seen[0].1 == :loan(loan_of("b", 9, 300))
+}
+
+test "a missing folder isn't taken for an empty journal" {
+  expect Journal.open(grants.writable("nowhere")) fails io.Error { reason: :missing, .. }
+}
+
+test "a missing entry is reported, and not skipped" {
+  _ = two_loans()
+  grants.fake_folder().remove("000000000001.json")
+  expect reopen() fails Damage { number: 1, fault: :missing }
+}
+
+test "nothing is added to a folder that has lost its newest entries" {
+  var journal = two_loans()
+  grants.fake_folder().remove("000000000002.json")
+  expect journal.record_loan(loan_of("c", 1, 1)) fails Damage { number: 2, fault: :missing }
+}
+
+test "a well-formed entry that breaks the rules is reported" {
+  var journal = two_loans()
+  allocations: List<Allocation> = [Allocation { loan: "a", quantity: 300 }]
+  entry_files.save(grants.fake_folder(), 3, :recall(RecallEntry {
+    recall: recall_of("R1", 300),
+    allocations,
+  }))
+
+  expect reopen() fails Damage { number: 3, fault: :against_rules(:stale) }
+  expect journal.refresh() fails Damage { number: 3, fault: :against_rules(:stale) }
+}

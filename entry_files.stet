@@ -25,13 +25,6 @@ Damage is Shown {
   }
 }
 
-// Another writer added an entry just ahead of this one, which wasn't recorded. Try again.
-pub data Conflict {}
-
-Conflict is Shown {
-  fn text(self) -> Text { "another writer added to the journal first" }
-}
-
 // What a file holds. The checksum is of the entry's exact text.
 data Envelope is Json { number: Int, entry: RawJson, crc32: u32 }
 
@@ -77,10 +70,13 @@ pub fn load(folder: grants.Readable, number: Int) -> Entry? {
 
 pub fn has(folder: grants.Readable, number: Int) -> Bool { folder.exists(file_name(number)) }
 
-// If this fails with an io.Error, the entry may still have been saved.
+// If this fails, the entry may still have been saved. A writer that loses a race for the number
+// gets `:busy` while the winner is saving, so it gets the same once the winner has finished.
 pub fn save(folder: grants.Writable, number: Int, entry: Entry) {
-  folder.save_new(file_name(number), encode(number, entry)) catch io.Error { reason: :exists, .. } {
-    fail Conflict {}
+  claim if succeeds { grants.Writable.save_new returned _ }
+
+  folder.save_new(file_name(number), encode(number, entry)) catch error {
+    fail if error.reason is :exists { io.Error { ..error, reason: :busy } } else { error }
   }
 }
 

@@ -47,7 +47,7 @@ test "an entry is never replaced" {
   expect load(folder.readable, 1) is none
 
   save(folder, 1, first)
-  expect save(folder, 1, :loan(loan_of("L2", 4, 250))) fails Conflict {}
+  expect save(folder, 1, :loan(loan_of("L2", 4, 250))) fails io.Error { reason: :busy, .. }
   expect load(folder.readable, 1) == first
 }
 

@@ -1,8 +1,9 @@
 // Splits a securities lender's recalls across its open loans, and keeps a journal of the loans,
 // recalls and returns in a folder that the caller hands over.
 //
-// A call that fails with a Refusal, a Conflict or Damage has recorded nothing. One that fails with
-// an io.Error may have, so make it again with the same id: `:duplicate_id` then says that it had.
+// A call that fails with a Refusal or Damage has recorded nothing. One that fails with an io.Error
+// may have, so make it again with the same id: `:duplicate_id` then says that it had. When writers
+// race, the loser's io.Error has the reason `:busy`.
 
 pub module
 
@@ -28,7 +29,6 @@ pub type LoanState = books.LoanState
 pub type RecallState = books.RecallState
 
 pub type Refusal = books.Refusal
-pub type Conflict = entry_files.Conflict
 pub type Damage = entry_files.Damage
 pub type Fault = entry_files.Fault
 
@@ -84,8 +84,7 @@ pub fn Journal.refresh(edit self) fails Damage | io.Error uses files {
   }
 }
 
-pub fn Journal.record_loan(edit self, loan: Loan) fails Refusal | Conflict | Damage | io.Error
-    uses files {
+pub fn Journal.record_loan(edit self, loan: Loan) fails Refusal | Damage | io.Error uses files {
   @refresh()
   @add(:loan(loan))
 }
@@ -111,8 +110,7 @@ pub fn Journal.split(edit self, recall: Recall) -> Split fails Refusal | Damage 
 
 // Records a split, unless the loans have changed so that the recall would now be split another way,
 // or refused. The split is used up even if this fails.
-pub fn Journal.commit(edit self, take split: Split) fails Refusal | Conflict | Damage | io.Error
-    uses files {
+pub fn Journal.commit(edit self, take split: Split) fails Refusal | Damage | io.Error uses files {
   Split { recall, allocations } = take split
   @refresh()
   @add(:recall(RecallEntry { recall, allocations }))
@@ -123,7 +121,7 @@ pub fn Split.cancel(take self) { Split { .. } = take self }
 
 // Records a return, and says which recalls it settled, with the oldest first.
 pub fn Journal.record_return(edit self, returned: Return) -> List<Settlement>
-    fails Refusal | Conflict | Damage | io.Error uses files {
+    fails Refusal | Damage | io.Error uses files {
   @refresh()
   settlements = @book.settlements_for(returned)
   @add(:returned(ReturnEntry { returned, settlements }))

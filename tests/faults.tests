@@ -1,0 +1,127 @@
+// Tests the journal on a disk that fails, and with several writers at once.
+
+import grants
+import io
+import recalls { Journal, Quantity, Refusal, Return }
+import sim
+import system { FakeDisk }
+import tasks
+import ../samples { loan_of, recall_of }
+
+with Fs, Disk, FileInfo, FileControl = FakeDisk.new()
+
+const steps = 4
+
+fn reopen() -> Journal { Journal.open(grants.fake_folder()) }
+
+fn commit_recall(edit journal: Journal, id: Str, quantity: Quantity) {
+  split = journal.split(recall_of(id, quantity))
+  journal.commit(take split)
+}
+
+// Each step adds one entry, unless an earlier try already has.
+fn take_step(edit journal: Journal, step: Int) {
+  {
+    match step {
+      0 => journal.record_loan(loan_of("a", 1, 250))
+      1 => journal.record_loan(loan_of("b", 2, 300))
+      2 => commit_recall(edit journal, "R1", 330)
+      else => _ = journal.record_return(Return { id: "T1", loan: "a", quantity: 50 })
+    }
+  } catch :duplicate_id(_) {}
+}
+
+fn take_every_step() {
+  var journal = reopen()
+  for step in 0..steps { take_step(edit journal, step) }
+}
+
+fn expect_every_step_once() {
+  journal = reopen()
+  expect journal.size == steps
+  expect journal.book.all_loans().map(state => (state.open, state.recalled))
+    == [(200, 150), (300, 130)]
+  expect journal.book.all_recalls().map(state => state.outstanding) == [280]
+}
+
+test "a power cut at any point keeps what was acknowledged, and at most one entry more" {
+  var journal = reopen(), acknowledged = 0
+  changes = each(0..30)
+  Fs.garbles_torn_writes = true
+  Fs.power_loss_after = changes
+
+  for step in 0..steps {
+    take_step(edit journal, step) catch io.Error(_) { break }
+    acknowledged += 1
+  }
+
+  expect journal.size == acknowledged
+  expect changes < 29 or acknowledged == steps  // So the cuts cover the whole run.
+
+  Disk.restart(each(0..6))
+  expect acknowledged <= reopen().size <= acknowledged + 1
+  take_every_step()
+  expect_every_step_once()
+}
+
+test "a call that met a disk error can be made again, and then survives a power cut" {
+  var journal = reopen()
+  calls = each(0..120)
+  reopens = each(false, true)
+  Fs.failing_calls = [calls]
+
+  for step in 0..steps {
+    take_step(edit journal, step) catch io.Error(_) {
+      if reopens { journal = reopen() }
+      take_step(edit journal, step)
+    }
+  }
+
+  expect calls < 119 or not Fs.failing_calls.is_empty()  // So the errors cover the whole run.
+
+  Fs.failing_calls = []
+  Disk.restart(0)
+  expect_every_step_once()
+}
+
+test "whatever fails, running again records each step once" {
+  simulate(() => sim.with_crashes(() => take_every_step() catch _ {}))
+  take_every_step()
+  Disk.restart(Sim.below(9))
+  expect_every_step_once()
+}
+
+// Returns false if the loans have too few shares left.
+fn recall_until_decided(id: Str) -> Bool {
+  var journal = reopen()
+  loop {
+    commit_recall(edit journal, id, 200) catch failure {
+      match failure {
+        io.Error { reason: :busy, .. } | Refusal(:stale) => {
+          _ = Timer.sleep(1ms)
+          continue
+        }
+        Refusal(:cannot_split(_)) => return false
+        else => fail failure
+      }
+    }
+
+    return true
+  }
+}
+
+test "writers that race for the same shares never get more than there are" {
+  var journal = reopen()
+  for step in 0..2 { take_step(edit journal, step) }
+
+  outcomes =
+    simulate(only: [], () => tasks.map_index(3, writer => recall_until_decided("R{writer}")))
+  expect outcomes.count(is_committed => is_committed) == 2
+
+  book = reopen().book
+  for writer, is_committed in outcomes {
+    expect (book.recall("R{writer}") is not none) == is_committed
+  }
+
+  expect book.all_loans().map(state => state.recalled) == [200, 200]
+}

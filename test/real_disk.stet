@@ -1,0 +1,65 @@
+// Writes a long journal to a real folder, and reopens it. An argument sets the number of loans.
+
+import grants
+import io
+import recalls { Journal, Loan, Recall, Return }
+import time { Date }
+
+const folder: Path = "tmp/real_disk"
+
+// All the loans are in one security and open at once, which is the slowest case.
+fn write_history(edit journal: Journal, loans: Int) {
+  for n in 0..loans {
+    opened = Date { year: 2026, month: 1 + n % 12, day: 1 + n % 28 }
+    journal.record_loan(Loan {
+      id: "L{n}",
+      security: "ACME",
+      borrower: "Birch",
+      opened,
+      quantity: 250,
+    })
+  }
+
+  // Small recalls take half of the whole lots, and then one large recall takes the rest.
+  for n in 0..loans {
+    split = journal.split(Recall { id: "R{n}", security: "ACME", quantity: 100, lot_size: 100 })
+    journal.commit(take split)
+  }
+
+  split =
+    journal.split(Recall { id: "rest", security: "ACME", quantity: 100 * loans, lot_size: 100 })
+  journal.commit(take split)
+
+  for n in 0..loans {
+    _ = journal.record_return(Return { id: "T{n}", loan: "L{n}", quantity: 150 })
+  }
+}
+
+fn main() -> u8 {
+  loans = match Env.args() {
+    [count] => count.to_int() else return 2
+    else => 500
+  }
+
+  if io.exists(folder) { io.remove_tree(folder) }
+  io.make_folders(folder)
+
+  start = Clock.monotonic()
+  var journal = Journal.open(grants.writable(folder))
+  write_history(edit journal, loans)
+  written = Clock.monotonic()
+  reopened = Journal.open(grants.writable(folder))
+  Console.print(
+    "{reopened.size} entries: written in {written - start}, reopened in {Clock.monotonic() - written}"
+  )
+  io.remove_tree(folder)
+
+  book = reopened.book
+  is_right = reopened.size == 3 * loans + 1
+    and book.all_loans() == journal.book.all_loans()
+    and book.all_recalls() == journal.book.all_recalls()
+    and book.all_loans().all(state => state.open == 100 and state.recalled == 50)
+    and book.all_recalls()
+      .all(state => state.outstanding == if state.recall.id == "rest" { 50 * loans } else { 0 })
+  if is_right { 0 } else { 1 }
+}

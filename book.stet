@@ -2,8 +2,8 @@
 
 import ./entries { Allocation, Entry, Loan, Recall, RecallEntry, Return, ReturnEntry, Settlement }
 import ./position { Excess, Position }
-import ./settling { Outstanding, is_oldest_first }
-import ./splitting { Balance, Shortfall, allocate, can_meet, is_lawful }
+import ./settling { Outstanding, is_oldest_first, spares_newer }
+import ./splitting { Balance, Shortfall, allocate, asked_of, can_meet, is_lawful }
 
 // Why the rules don't allow something. A refusal changes nothing.
 pub type Refusal =
@@ -43,6 +43,9 @@ pub type Book {
   }
 
 internal fn Book.new() -> Book { Book {} }
+
+// Returns how many entries have been applied. Each has an id of its own in one of the maps.
+pub fn Book.size(self) -> Int { @loans.size + @recalls.size + @returns.size }
 
 pub fn Book.loan(self, id: Str) -> LoanState? { @state_of_loan(try @loans.get(id)) }
 
@@ -141,6 +144,21 @@ internal spec fn Book.is_lawful(self, entry: Entry) -> Bool {
 
 internal fn Book.apply(edit self, entry: Entry) fails Refusal {
   claim if succeeds { (old self).is_lawful(entry) } else { identical(self, old self) }
+  claim if succeeds { @size() == (old self).size() + 1 }
+
+  // What an entry asks of a loan is marked as recalled, so no later recall can ask for it again.
+  claim if succeeds and entry is :recall(RecallEntry { recall, allocations }) {
+    every at, loan in (old self).balances(recall.security) {
+      @balances(recall.security).get(at)
+        == Balance { ..loan, recalled: loan.recalled + asked_of(loan.loan, allocations) }
+    }
+  }
+
+  claim if succeeds and entry is :returned(_) {
+    every security: Text {
+      spares_newer((old self).outstanding(security), @outstanding(security))
+    }
+  }
 
   @check(entry)
   match entry {

@@ -27,6 +27,9 @@ pub fn Position.new() -> Position { Position {} }
 pub fn Position.add_loan(edit self, loan: Loan) {
   proved require every other in @loans { other.loan != loan.id }
 
+  claim @loans.size == old @loans.size + 1
+  claim @loans.has(Balance { loan: loan.id, opened: loan.opened, open: loan.quantity, recalled: 0 })
+
   at = @loans.find_where(other => other.opened > loan.opened) else @loans.size
   @loans.insert(at, Balance {
     loan: loan.id,

@@ -7,6 +7,8 @@
 
 pub module
 
+must only panic explicitly
+
 import grants
 import io
 import ./book as books
@@ -32,8 +34,8 @@ pub type Refusal = books.Refusal
 pub type Damage = entry_files.Damage
 pub type Fault = entry_files.Fault
 
-// `book` is the state after the first `size` entries. Other writers may have added more since.
-pub unique type Journal { folder: grants.Writable, pub readonly book: Book, pub readonly size: Int }
+// `book` is the state as of the last call. Other writers may have added entries since.
+pub unique type Journal { folder: grants.Writable, pub readonly book: Book }
 
 // A proposed split of a recall, which has to be given to `Journal.commit` or cancelled. It reserves
 // no shares.
@@ -45,10 +47,9 @@ pub unique type Split {
 // Rebuilds the state from the journal in `folder`. An empty folder is a new journal, but a missing
 // one is an error, so that a mistyped path doesn't pass for a lender with no loans.
 pub fn Journal.open(take folder: grants.Writable) -> Journal fails Damage | io.Error uses files {
-  var size = 0
-  book = replay(folder.readable, (number, _) => size = number)
-  if size > 0 { entry_files.make_durable(folder, size) }
-  Journal { folder, book, size }
+  book = replay(folder.readable, (_, _) => {})
+  if book.size() > 0 { entry_files.make_durable(folder, book.size()) }
+  Journal { folder, book }
 }
 
 // Rebuilds the state without writing anything, as an auditor would. Each entry is checked against
@@ -73,14 +74,16 @@ fn apply_stored(edit book: Book, number: Int, entry: Entry) {
 // failed after saving. The methods below do this for themselves.
 pub fn Journal.refresh(edit self) fails Damage | io.Error uses files {
   // If the folder was restored from an older copy, adding to it would leave a gap.
-  if @size > 0 and not entry_files.has(@folder.readable, @size) {
-    fail Damage { number: @size, fault: :missing }
+  last = @book.size()
+  if last > 0 and not entry_files.has(@folder.readable, last) {
+    fail Damage { number: last, fault: :missing }
   }
 
-  while entry_files.load(@folder.readable, @size + 1) is some(entry) {
-    entry_files.make_durable(@folder, @size + 1)
-    apply_stored(edit @book, @size + 1, entry)
-    @size += 1
+  loop {
+    number = @book.size() + 1
+    entry = entry_files.load(@folder.readable, number) else return
+    entry_files.make_durable(@folder, number)
+    apply_stored(edit @book, number, entry)
   }
 }
 
@@ -138,7 +141,6 @@ fn Journal.add(edit self, entry: Entry) {
   }
 
   @book.check(entry)
-  entry_files.save(@folder, @size + 1, entry)
+  entry_files.save(@folder, @book.size() + 1, entry)
   @book.apply(entry) catch _ { panic("the entry was just checked") }
-  @size += 1
 }

@@ -31,7 +31,7 @@ test "reopening the folder rebuilds every loan and recall" {
   expect settlements == [Settlement { recall: "R1", quantity: 250 }]
 
   reopened = reopen()
-  expect reopened.size == 5 and reopened.book == journal.book
+  expect reopened.book.size() == 5 and reopened.book == journal.book
   expect reopened.owed() == [("b", 0), ("a", 200)]
   expect reopened.book.all_recalls().map(state => state.outstanding) == [80, 120]
 }
@@ -43,7 +43,7 @@ test "a cancelled split and a refused recall leave no trace" {
   split.cancel()
   expect allocations == [("a", 200), ("b", 130)]
   expect journal.recall("R1", 501) fails :cannot_split(500)
-  expect reopen().size == 2 and journal.owed() == [("b", 0), ("a", 0)]
+  expect reopen().book.size() == 2 and journal.owed() == [("b", 0), ("a", 0)]
 
   journal.recall("R1", 500)
   expect journal.owed() == [("b", 300), ("a", 200)]

@@ -50,12 +50,12 @@ fn main() -> u8 {
   written = Clock.monotonic()
   reopened = Journal.open(grants.writable(folder))
   Console.print(
-    "{reopened.size} entries: written in {written - start}, reopened in {Clock.monotonic() - written}"
+    "{reopened.book.size()} entries: written in {written - start}, reopened in {Clock.monotonic() - written}"
   )
   io.remove_tree(folder)
 
   book = reopened.book
-  is_right = reopened.size == 3 * loans + 1
+  is_right = reopened.book.size() == 3 * loans + 1
     and book.all_loans() == journal.book.all_loans()
     and book.all_recalls() == journal.book.all_recalls()
     and book.all_loans().all(state => state.open == 100 and state.recalled == 50)

@@ -38,7 +38,7 @@ fn take_every_step() {
 
 fn expect_every_step_once() {
   journal = reopen()
-  expect journal.size == steps
+  expect journal.book.size() == steps
   expect journal.book.all_loans().map(state => (state.open, state.recalled))
     == [(200, 150), (300, 130)]
   expect journal.book.all_recalls().map(state => state.outstanding) == [280]
@@ -55,11 +55,11 @@ test "a power cut at any point keeps what was acknowledged, and at most one entr
     acknowledged += 1
   }
 
-  expect journal.size == acknowledged
+  expect journal.book.size() == acknowledged
   expect changes < 29 or acknowledged == steps  // So the cuts cover the whole run.
 
   Disk.restart(each(0..6))
-  expect acknowledged <= reopen().size <= acknowledged + 1
+  expect acknowledged <= reopen().book.size() <= acknowledged + 1
   take_every_step()
   expect_every_step_once()
 }

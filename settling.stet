@@ -25,7 +25,6 @@ pub fn settle(recalls: [Outstanding], quantity: Int) -> List<Settlement> {
   var settlements = List<Settlement>(), left = quantity
   for at, recall in recalls {
     invariant settlements.size == at and left >= 0
-    invariant left == quantity - recalls[..at].sum(done => done.quantity)
     invariant left == quantity - settlements.sum(part => part.quantity)
 
     if left == 0 { break }

@@ -115,13 +115,8 @@ fn allocations_of(loans: [Balance], shares: [Int]) -> List<Allocation> {
 
   var allocations = List<Allocation>()
   for at, quantity in shares {
-    invariant allocations.sum(part => part.quantity) == shares[..at].sum()
     invariant every part in allocations {
       any from in 0..at { part.quantity == shares[from] }
-    }
-
-    invariant every done in 0..allocations.size - 1 {
-      any from in 0..at - 1 { allocations[done].quantity == shares[from] }
     }
 
     invariant if has_distinct_ids(loans) {

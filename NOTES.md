@@ -19,3 +19,10 @@
 - Loans that were opened on the same date are recalled in the order they were recorded.
 - A loan that has less than a lot to give is passed over, unless it can finish the recall.
 - A recall's age is its place in the journal.
+- Each recall gives its own lot size, and the journal doesn't compare it with earlier ones.
+- A return pays off the recalled part of its loan before the rest, and needn't be in whole lots.
+- Loans, recalls and returns each have their own ids, which are compared exactly, and stay taken after a loan closes or a recall is settled. A cancelled or refused id stays free.
+- A split that's committed late still goes in if the recall would be split the same way now.
+- A committed entry can't be withdrawn or amended.
+- Files in the folder that aren't named like entries are ignored.
+- Replay works out each split and settlement again, and refuses an entry that differs. So a change to those rules has to keep the old ones for old entries.

@@ -79,6 +79,61 @@ test "a journal sees what another writer added" {
   expect other.book == journal.book and other.owed() == [("b", 200), ("a", 200)]
 }
 
+// Splits a recall of 330 shares as 200 from "a" and 130 from "b", lets another writer act, and then
+// commits the split.
+fn commit_late<E>(edit journal: Journal, meanwhile: fn(edit Journal) fails E) {
+  var other = reopen()
+  split = journal.split(recall_of("R1", 330))
+  meanwhile(edit other) catch _ { panic("the split reserves nothing") }
+  journal.commit(take split)
+}
+
+test "a split still goes in if another writer's entry leaves it as it was" {
+  var journal = two_loans()
+  commit_late(edit journal, (edit other) => other.record_loan(loan_of("newest", 20, 100)))
+  expect journal.owed() == [("b", 130), ("a", 200), ("newest", 0)]
+  expect journal.book.size() == 4 and reopen().book == journal.book
+}
+
+test "a split is stale once another writer has recalled its shares" {
+  var journal = two_loans()
+  expect commit_late(edit journal, (edit other) => other.recall("R2", 100)) fails :stale
+  expect journal.owed() == [("b", 0), ("a", 100)] and reopen().book == journal.book
+}
+
+test "a split is stale once another writer has recorded an older loan" {
+  var journal = two_loans()
+  oldest = loan_of("oldest", 1, 100)
+  expect commit_late(edit journal, (edit other) => other.record_loan(oldest)) fails :stale
+  expect journal.book.recall("R1") is none and reopen().book == journal.book
+}
+
+test "a split is refused once another writer has taken its id" {
+  var journal = two_loans()
+  expect commit_late(edit journal, (edit other) => other.recall("R1", 1)) fails :duplicate_id("R1")
+  expect journal.owed() == [("b", 0), ("a", 1)] and reopen().book == journal.book
+}
+
+test "a split is refused once another writer has recorded the return of its shares" {
+  var journal = two_loans()
+  returned = Return { id: "T1", loan: "b", quantity: 171 }
+  expect commit_late(
+    edit journal,
+    (edit other) => _ = other.record_return(returned),
+  ) fails :cannot_split(329)
+  expect journal.book.recall("R1") is none and reopen().book == journal.book
+}
+
+test "loans and returns are judged by what another writer added" {
+  var journal = two_loans(), other = reopen()
+  other.record_loan(loan_of("c", 20, 100))
+  expect journal.record_loan(loan_of("c", 21, 5)) fails :duplicate_id("c")
+
+  other.recall("R1", 200)
+  expect journal.record_return(Return { id: "T1", loan: "a", quantity: 50 })
+    == [Settlement { recall: "R1", quantity: 50 }]
+}
+
 test "an auditor replays the entries in order, with only a right to read" {
   var journal = two_loans()
   journal.recall("R1", 100)

@@ -1,8 +1,10 @@
 // Compares the package, as a caller sees it, with a slow model that moves one share at a time.
+//
+// So that the journal sees real sizes, each of the model's shares stands for `scale` of its own.
 
 import grants
 import random
-import recalls { Journal, Loan, Recall, Return }
+import recalls { Book, Journal, Loan, LoanState, Recall, Return }
 import system { FakeDisk }
 import time { Date }
 
@@ -67,6 +69,7 @@ type Security = acme | zinc
 type Few = Int where 1 <= it <= 12
 type Day = Int where 1 <= it <= 3
 type LotSize = Int where 1 <= it <= 4
+type Scale = Int where 1 <= it <= 1_000_000_000_000
 
 type Step =
   | lend(Security, Day, Few)
@@ -74,25 +77,42 @@ type Step =
   | recall_and_cancel(Security, Few, LotSize)
   | give_back(u8, Few)
   | reopen
+  | change_writer
 
-fn lend(edit journal: Journal, edit model: Model, loan: Loan) {
-  journal.record_loan(loan)
+fn lend(edit journal: Journal, edit model: Model, scale: Scale, loan: Loan) {
+  journal.record_loan(Loan { ..loan, quantity: loan.quantity * scale })
   model.loans.push(ModelLoan { loan, shares: List.filled(loan.quantity, false) })
 }
 
-fn try_recall(edit journal: Journal, edit model: Model, recall: Recall, commits: Bool) {
+// Returns how many of the model's shares a quantity from the journal stands for.
+fn unscaled(quantity: Int, scale: Scale) -> Int {
+  expect quantity % scale == 0
+  quantity / scale
+}
+
+fn try_recall(
+  edit journal: Journal,
+  edit model: Model,
+  scale: Scale,
+  recall: Recall,
+  commits: Bool,
+) {
   expected = model.split(recall)
-  split = journal.split(recall) catch :cannot_split(most) {
+  scaled = Recall { ..recall, quantity: recall.quantity * scale, lot_size: recall.lot_size * scale }
+  split = journal.split(scaled) catch :cannot_split(scaled_most) {
+    most = unscaled(scaled_most, scale)
     expect expected is none
     expect most == 0 or model.split(Recall { ..recall, quantity: most }) is not none
     expect model.split(Recall { ..recall, quantity: most + 1 }) is none
     return
   }
 
-  givers = split.allocations.flat_map(part => List.filled(part.quantity, part.loan))
+  givers =
+    split.allocations.flat_map(part => List.filled(unscaled(part.quantity, scale), part.loan))
   if commits {
     journal.commit(take split)
     model.commit(recall, givers)
+    expect journal.book.recall(recall.id)?.recall == scaled
   } else {
     split.cancel()
   }
@@ -100,24 +120,39 @@ fn try_recall(edit journal: Journal, edit model: Model, recall: Recall, commits:
   expect expected == givers
 }
 
-fn try_return(edit journal: Journal, edit model: Model, returned: Return) {
+fn try_return(edit journal: Journal, edit model: Model, scale: Scale, returned: Return) {
   expected = model.give_back(returned)
-  settlements = journal.record_return(returned) catch :exceeds_loan(_) {
-    expect expected is none
+  scaled = Return { ..returned, quantity: returned.quantity * scale }
+  settlements = journal.record_return(scaled) catch :exceeds_loan(open) {
+    expect expected is none and journal.book.loan(returned.loan)?.open == open
     return
   }
 
-  expect expected == settlements.flat_map(part => List.filled(part.quantity, part.recall))
+  expect expected
+    == settlements.flat_map(part => List.filled(unscaled(part.quantity, scale), part.recall))
+  expect journal.book.settlements(returned.id) == settlements
 }
 
-fn compare(steps: [Step]) {
+fn expect_same_state(book: Book, model: Model, scale: Scale) {
+  expect book.all_loans() == model.loans.map(held => LoanState {
+    loan: Loan { ..held.loan, quantity: held.loan.quantity * scale },
+    open: held.shares.size * scale,
+    recalled: held.shares.count(share => share) * scale,
+  })
+
+  expect book.all_recalls().map(state => (state.recall.id, state.outstanding))
+    == model.recalls.map(recall => (recall, model.waiting.count(due => due.1 == recall) * scale))
+}
+
+fn compare(steps: [Step], scale: Scale) {
   var journal = Journal.open(grants.fake_folder()), model = Model {}
+  var other = Journal.open(grants.fake_folder())
   for at, step in steps {
     id = "{at}"
     match step {
       :lend(security, day, quantity) => {
         opened = Date { year: 2027, month: 1, day }
-        lend(edit journal, edit model, Loan {
+        lend(edit journal, edit model, scale, Loan {
           id,
           security: security.name,
           borrower: "Birch",
@@ -127,39 +162,42 @@ fn compare(steps: [Step]) {
       }
       :recall(security, quantity, lot_size) | :recall_and_cancel(security, quantity, lot_size) => {
         recall = Recall { id, security: security.name, quantity, lot_size }
-        try_recall(edit journal, edit model, recall, step is :recall(..))
+        try_recall(edit journal, edit model, scale, recall, step is :recall(..))
       }
       :give_back(choice, quantity) => if not model.loans.is_empty() {
         loan = model.loans[Int(choice) % model.loans.size].loan.id
-        try_return(edit journal, edit model, Return { id, loan, quantity })
+        try_return(edit journal, edit model, scale, Return { id, loan, quantity })
       }
       :reopen => journal = Journal.open(grants.fake_folder())
+      :change_writer => {
+        swap(edit journal, edit other)
+        continue  // Its book is behind until its next call, which has to catch up by itself.
+      }
     }
 
-    expect journal.book.all_loans().map(state => (state.loan, state.open, state.recalled))
-      == model.loans.map(held => (held.loan, held.shares.size, held.shares.count(share => share)))
-    expect journal.book.all_recalls().map(state => (state.recall.id, state.outstanding))
-      == model.recalls.map(recall => (recall, model.waiting.count(due => due.1 == recall)))
+    expect_same_state(journal.book, model, scale)
   }
 
+  journal.refresh()
   expect Journal.open(grants.fake_folder()).book == journal.book
 }
 
-test "the journal agrees with the model" (steps: List<Step>) { compare(steps) }
+test "the journal agrees with the model" (steps: List<Step>, scale: Scale) { compare(steps, scale) }
 
 // Generated lists are mostly too short to build up a queue of recalls.
 test "the journal agrees with the model over a long history" {
   var rng = random.new(each(1, 2, 3)), steps = List<Step>()
-  for _ in 0..400 {
+  for _ in 0..420 {
     security = Security.all[rng.below(2)]
-    steps.push(match rng.below(20) {
+    steps.push(match rng.below(21) {
       0..=4 => :lend(security, 1 + rng.below(3), 1 + rng.below(12))
       5..=9 => :recall(security, 1 + rng.below(12), 1 + rng.below(4))
       10 => :recall_and_cancel(security, 1 + rng.below(12), 1 + rng.below(4))
       11 => :reopen
+      12 => :change_writer
       else => :give_back(u8(rng.below(256)), 1 + rng.below(6))
     })
   }
 
-  compare(steps)
+  compare(steps, each(1, 2_500, 1_000_000_000_000))
 }

@@ -24,5 +24,6 @@
 - Loans, recalls and returns each have their own ids, which are compared exactly, and stay taken after a loan closes or a recall is settled. A cancelled or refused id stays free.
 - A split that's committed late still goes in if the recall would be split the same way now.
 - A committed entry can't be withdrawn or amended.
+- A file that doesn't follow the entries before it is `Damage` with the fault `:unreadable`. The number is that file's, though an earlier one may be the stranger.
 - Files in the folder that aren't named like entries are ignored.
 - Replay works out each split and settlement again, and refuses an entry that differs. So a change to those rules has to keep the old ones for old entries.

@@ -2,6 +2,8 @@
 //
 // A file gets its name only once it's whole and on the disk, and only if that name is free. So a
 // crash can't leave half an entry, and two writers can't both add the same number.
+//
+// Each file also has a checksum of all the entries before it, so another journal's won't fit.
 
 import crc
 import grants
@@ -25,8 +27,13 @@ Damage is Shown {
   }
 }
 
-// What a file holds. The checksum is of the entry's exact text.
-data Envelope is Json { number: Int, entry: RawJson, crc32: u32 }
+// What a file holds. The checksum is of the entry's exact text, and `earlier_crc32` is of the texts
+// of all the earlier ones. Files from before that field was added don't have it.
+data Envelope is Json { number: Int, entry: RawJson, crc32: u32, earlier_crc32: u32? = none }
+
+// What the next entry has to follow. `crc32` is of all the entries so far, and `is_linked` says
+// whether the newest had an `earlier_crc32`, since every later one then has to.
+pub data Chain { crc32: u32 = 0, is_linked: Bool = false }
 
 fn file_name(number: Int) -> Text { "{number.zero_pad(12)}.json" }
 
@@ -36,12 +43,20 @@ fn number_in(name: Str) -> Int? {
   if number >= 1 and file_name(number) == name { number } else { none }
 }
 
-fn encode(number: Int, entry: Entry) -> Text {
+// Returns a file's contents, and the chain that ends with it.
+fn encode(number: Int, entry: Entry, earlier: Chain) -> (Text, Chain) {
   raw = json.encode_raw(entry)
-  json.encode(Envelope { number, entry: raw, crc32: crc.crc32(0, raw.text()) }) + "\n"
+  envelope = Envelope {
+    number,
+    entry: raw,
+    crc32: crc.crc32(0, raw.text()),
+    earlier_crc32: earlier.crc32,
+  }
+
+  (json.encode(envelope) + "\n", earlier.followed_by(envelope))
 }
 
-fn decode(number: Int, contents: [u8]) -> Entry fails Damage {
+fn decode(number: Int, contents: [u8], earlier: Chain) -> (Entry, Chain) fails Damage {
   {
     envelope = json.decode_saved<Envelope>(contents)
     if envelope.number != number { fail unreadable(number, "it holds entry {envelope.number}") }
@@ -49,10 +64,22 @@ fn decode(number: Int, contents: [u8]) -> Entry fails Damage {
       fail unreadable(number, "its checksum is wrong")
     }
 
-    json.decode_saved<Entry>(envelope.entry.text())
+    if not earlier.leads_to(envelope) {
+      fail unreadable(number, "it wasn't written after the entries that are now before it")
+    }
+
+    (json.decode_saved<Entry>(envelope.entry.text()), earlier.followed_by(envelope))
   } catch json.Error(error) {
     fail unreadable(number, "{error}")
   }
+}
+
+fn Chain.leads_to(self, next: Envelope) -> Bool {
+  if next.earlier_crc32 is some(expected) { expected == @crc32 } else { not @is_linked }
+}
+
+fn Chain.followed_by(self, next: Envelope) -> Chain {
+  Chain { crc32: crc.crc32(@crc32, next.entry.text()), is_linked: next.earlier_crc32 is not none }
 }
 
 fn unreadable(number: Int, why: Str) -> Damage { Damage { number, fault: :unreadable(why) } }
@@ -63,21 +90,24 @@ pub fn last_number(folder: grants.Readable) -> Int {
 }
 
 // Returns none if the folder has no entry with that number.
-pub fn load(folder: grants.Readable, number: Int) -> Entry? {
+pub fn load(folder: grants.Readable, number: Int, earlier: Chain) -> (Entry, Chain)? {
   contents = folder.read(file_name(number)) catch io.Error { reason: :missing, .. } { return none }
-  decode(number, contents)
+  decode(number, contents, earlier)
 }
 
 pub fn has(folder: grants.Readable, number: Int) -> Bool { folder.exists(file_name(number)) }
 
 // If this fails, the entry may still have been saved. A writer that loses a race for the number
 // gets `:busy` while the winner is saving, so it gets the same once the winner has finished.
-pub fn save(folder: grants.Writable, number: Int, entry: Entry) {
+pub fn save(folder: grants.Writable, number: Int, entry: Entry, earlier: Chain) -> Chain {
   claim if succeeds { grants.Writable.save_new returned _ }
 
-  folder.save_new(file_name(number), encode(number, entry)) catch error {
+  (contents, chain) = encode(number, entry, earlier)
+  folder.save_new(file_name(number), contents) catch error {
     fail if error.reason is :exists { io.Error { ..error, reason: :busy } } else { error }
   }
+
+  chain
 }
 
 // Makes sure that an entry will survive a power cut. One that can be read may not yet, if its

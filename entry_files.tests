@@ -4,51 +4,97 @@ import ./samples { loan_of, recall_of }
 
 with Fs, Disk, FileInfo, FileControl = FakeDisk.new()
 
-test "any entry reads back as it was written" (number: Int, entry: Entry) {
-  expect decode(number, encode(number, entry)) == entry
+test "any entry reads back as it was written" (number: Int, entry: Entry, earlier: Chain) {
+  (contents, chain) = encode(number, entry, earlier)
+  expect decode(number, contents, earlier) == (entry, chain)
 }
 
 // Journals outlive the code that wrote them, so these texts have to stay readable.
-test "the files' format is fixed" {
+const files: List<Text> = [
+  `{"number":1,"entry":{"type":"loan","id":"L1","security":"ACME","borrower":"Birch","opened":"2027-01-04","quantity":250},"crc32":796352475,"earlier_crc32":0}`,
+  `{"number":2,"entry":{"type":"recall","recall":{"id":"R1","security":"ACME","quantity":100,"lot_size":100},"allocations":[{"loan":"L1","quantity":100}]},"crc32":435062348,"earlier_crc32":796352475}`,
+  `{"number":3,"entry":{"type":"returned","returned":{"id":"T1","loan":"L1","quantity":40},"settlements":[{"recall":"R1","quantity":40}]},"crc32":1806605608,"earlier_crc32":3499434087}`,
+]
+
+// The same entries, as they were written before files had an `earlier_crc32`.
+const unlinked_files: List<Text> = [
+  `{"number":1,"entry":{"type":"loan","id":"L1","security":"ACME","borrower":"Birch","opened":"2027-01-04","quantity":250},"crc32":796352475}`,
+  `{"number":2,"entry":{"type":"recall","recall":{"id":"R1","security":"ACME","quantity":100,"lot_size":100},"allocations":[{"loan":"L1","quantity":100}]},"crc32":435062348}`,
+  `{"number":3,"entry":{"type":"returned","returned":{"id":"T1","loan":"L1","quantity":40},"settlements":[{"recall":"R1","quantity":40}]},"crc32":1806605608}`,
+]
+
+fn entries_in_files() -> List<Entry> {
   allocations: List<Allocation> = [Allocation { loan: "L1", quantity: 100 }]
   settlements: List<Settlement> = [Settlement { recall: "R1", quantity: 40 }]
   returned = Return { id: "T1", loan: "L1", quantity: 40 }
+  [
+    :loan(loan_of("L1", 4, 250)),
+    :recall(RecallEntry { recall: recall_of("R1", 100), allocations }),
+    :returned(ReturnEntry { returned, settlements }),
+  ]
+}
 
-  expect encode(1, :loan(loan_of("L1", 4, 250)))
-    == `{"number":1,"entry":{"type":"loan","id":"L1","security":"ACME","borrower":"Birch","opened":"2027-01-04","quantity":250},"crc32":796352475}`
-      + "\n"
-  expect encode(2, :recall(RecallEntry { recall: recall_of("R1", 100), allocations }))
-    == `{"number":2,"entry":{"type":"recall","recall":{"id":"R1","security":"ACME","quantity":100,"lot_size":100},"allocations":[{"loan":"L1","quantity":100}]},"crc32":435062348}`
-      + "\n"
-  expect encode(3, :returned(ReturnEntry { returned, settlements }))
-    == `{"number":3,"entry":{"type":"returned","returned":{"id":"T1","loan":"L1","quantity":40},"settlements":[{"recall":"R1","quantity":40}]},"crc32":1806605608}`
-      + "\n"
+fn decode_all(texts: [Text]) -> List<Entry> {
+  var entries = List<Entry>(), chain = Chain {}
+  for at, text in texts {
+    (entry, longer) = decode(at + 1, text + "\n", chain)
+    entries.push(entry)
+    chain = longer
+  }
+
+  entries
+}
+
+test "the files' format is fixed" {
+  var chain = Chain {}
+  for at, entry in entries_in_files() {
+    (contents, longer) = encode(at + 1, entry, chain)
+    expect contents == files[at] + "\n"
+    chain = longer
+  }
+}
+
+test "a journal may begin with any number of files in the older format" {
+  older = each(0..=3)
+  expect decode_all(unlinked_files[..older] + files[older..]) == entries_in_files()
+}
+
+test "a file in the older format can't follow one in the newer" {
+  expect decode_all([files[0], unlinked_files[1]]) fails Damage { number: 2, fault: :unreadable(_) }
 }
 
 test "a file with any bit flipped is refused" {
-  contents = encode(7, :loan(loan_of("L1", 4, 250)))
+  earlier = Chain { crc32: 123_456_789, is_linked: each(false, true) }
+  (contents, _) = encode(7, :loan(loan_of("L1", 4, 250)), earlier)
   for at in 0..contents.size {
     for bit in 0..8 {
       var damaged = copy contents.bytes
       damaged[at] ^= u8(1 << bit)
-      expect decode(7, damaged) fails Damage { number: 7, fault: :unreadable(_) }
+      expect decode(7, damaged, earlier) fails Damage { number: 7, fault: :unreadable(_) }
     }
   }
 }
 
 test "a file that was given another entry's name is refused" {
-  contents = encode(7, :loan(loan_of("L1", 4, 250)))
-  expect decode(8, contents) fails Damage { number: 8, fault: :unreadable("it holds entry 7") }
+  (contents, _) = encode(7, :loan(loan_of("L1", 4, 250)), Chain {})
+  expect decode(8, contents, Chain {}) fails Damage {
+    number: 8,
+    fault: :unreadable("it holds entry 7"),
+  }
 }
 
 test "an entry is never replaced" {
   folder = grants.fake_folder()
   first = Entry.loan(loan_of("L1", 4, 250))
-  expect load(folder.readable, 1) is none
+  expect load(folder.readable, 1, Chain {}) is none
 
-  save(folder, 1, first)
-  expect save(folder, 1, :loan(loan_of("L2", 4, 250))) fails io.Error { reason: :busy, .. }
-  expect load(folder.readable, 1) == first
+  chain = save(folder, 1, first, Chain {})
+  expect save(folder, 1, :loan(loan_of("L2", 4, 250)), Chain {}) fails io.Error {
+    reason: :busy,
+    ..,
+  }
+
+  expect load(folder.readable, 1, Chain {}) == (first, chain)
 }
 
 test "other files in the folder aren't taken for entries" {
@@ -59,6 +105,6 @@ test "other files in the folder aren't taken for entries" {
 
   expect last_number(folder.readable) == 0
 
-  save(folder, 2, :loan(loan_of("L1", 4, 250)))
+  _ = save(folder, 2, :loan(loan_of("L1", 4, 250)), Chain {})
   expect last_number(folder.readable) == 2
 }

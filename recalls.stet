@@ -13,7 +13,7 @@ import grants
 import io
 import ./book as books
 import ./entries
-import ./entry_files
+import ./entry_files { Chain }
 import ./splitting { is_lawful }
 
 pub type Quantity = entries.Quantity
@@ -35,7 +35,7 @@ pub type Damage = entry_files.Damage
 pub type Fault = entry_files.Fault
 
 // `book` is the state as of the last call. Other writers may have added entries since.
-pub unique type Journal { folder: grants.Writable, pub readonly book: Book }
+pub unique type Journal { folder: grants.Writable, chain: Chain, pub readonly book: Book }
 
 // A proposed split of a recall, which has to be given to `Journal.commit` or cancelled. It reserves
 // no shares.
@@ -47,23 +47,29 @@ pub unique type Split {
 // Rebuilds the state from the journal in `folder`. An empty folder is a new journal, but a missing
 // one is an error, so that a mistyped path doesn't pass for a lender with no loans.
 pub fn Journal.open(take folder: grants.Writable) -> Journal fails Damage | io.Error uses files {
-  book = replay(folder.readable, (_, _) => {})
+  (book, chain) = read_entries(folder.readable, (_, _) => {})
   if book.size() > 0 { entry_files.make_durable(folder, book.size()) }
-  Journal { folder, book }
+  Journal { folder, chain, book }
 }
 
 // Rebuilds the state without writing anything, as an auditor would. Each entry is checked against
 // the rules, and then passed to `visit` with its number, which counts from 1.
 pub fn replay<E>(folder: grants.Readable, visit: fn(Int, Entry) fails E) -> Book
     fails E | Damage | io.Error uses files.read {
-  var book = Book.new()
+  read_entries(folder, visit).0
+}
+
+fn read_entries<E>(folder: grants.Readable, visit: fn(Int, Entry) fails E) -> (Book, Chain) {
+  var book = Book.new(), chain = Chain {}
   for number in 1..=entry_files.last_number(folder) {
-    entry = entry_files.load(folder, number) else fail Damage { number, fault: :missing }
+    (entry, longer) = entry_files.load(folder, number, chain)
+      else fail Damage { number, fault: :missing }
     apply_stored(edit book, number, entry)
+    chain = longer
     visit(number, entry)
   }
 
-  book
+  (book, chain)
 }
 
 fn apply_stored(edit book: Book, number: Int, entry: Entry) {
@@ -81,9 +87,10 @@ pub fn Journal.refresh(edit self) fails Damage | io.Error uses files {
 
   loop {
     number = @book.size() + 1
-    entry = entry_files.load(@folder.readable, number) else return
+    (entry, longer) = entry_files.load(@folder.readable, number, @chain) else return
     entry_files.make_durable(@folder, number)
     apply_stored(edit @book, number, entry)
+    @chain = longer
   }
 }
 
@@ -133,7 +140,7 @@ pub fn Journal.record_return(edit self, returned: Return) -> List<Settlement>
 
 // Every new entry goes through here. The book changes only once the entry is on the disk.
 fn Journal.add(edit self, entry: Entry) {
-  claim before entry_files.save(_, _, saved) { (old @book).is_lawful(saved) }
+  claim before entry_files.save(_, _, saved, _) { (old @book).is_lawful(saved) }
   claim if succeeds {
     entry_files.save(entry: entry) returned _
   } else {
@@ -141,6 +148,6 @@ fn Journal.add(edit self, entry: Entry) {
   }
 
   @book.check(entry)
-  entry_files.save(@folder, @book.size() + 1, entry)
+  @chain = entry_files.save(@folder, @book.size() + 1, entry, @chain)
   @book.apply(entry) catch _ { panic("the entry was just checked") }
 }

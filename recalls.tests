@@ -165,10 +165,12 @@ test "nothing is added to a folder that has lost its newest entries" {
 test "a well-formed entry that breaks the rules is reported" {
   var journal = two_loans()
   allocations: List<Allocation> = [Allocation { loan: "a", quantity: 300 }]
-  entry_files.save(grants.fake_folder(), 3, :recall(RecallEntry {
-    recall: recall_of("R1", 300),
-    allocations,
-  }))
+  _ = entry_files.save(
+    grants.fake_folder(),
+    3,
+    :recall(RecallEntry { recall: recall_of("R1", 300), allocations }),
+    journal.chain,
+  )
 
   expect reopen() fails Damage { number: 3, fault: :against_rules(:stale) }
   expect journal.refresh() fails Damage { number: 3, fault: :against_rules(:stale) }

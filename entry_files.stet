@@ -31,9 +31,12 @@ Damage is Shown {
 // of all the earlier ones. Files from before that field was added don't have it.
 data Envelope is Json { number: Int, entry: RawJson, crc32: u32, earlier_crc32: u32? = none }
 
-// What the next entry has to follow. `crc32` is of all the entries so far, and `is_linked` says
-// whether the newest had an `earlier_crc32`, since every later one then has to.
-pub data Chain { crc32: u32 = 0, is_linked: Bool = false }
+// What the next entry has to follow.
+pub data Chain {
+  crc32: u32 = 0,  // This is of all the entries so far.
+  last_file_crc32: u32 = 0,
+  is_linked: Bool = false,  // Once a file has an `earlier_crc32`, every later one has to.
+}
 
 fn file_name(number: Int) -> Text { "{number.zero_pad(12)}.json" }
 
@@ -53,7 +56,8 @@ fn encode(number: Int, entry: Entry, earlier: Chain) -> (Text, Chain) {
     earlier_crc32: earlier.crc32,
   }
 
-  (json.encode(envelope) + "\n", earlier.followed_by(envelope))
+  contents = json.encode(envelope) + "\n"
+  (contents, earlier.followed_by(envelope, contents))
 }
 
 fn decode(number: Int, contents: [u8], earlier: Chain) -> (Entry, Chain) fails Damage {
@@ -68,7 +72,7 @@ fn decode(number: Int, contents: [u8], earlier: Chain) -> (Entry, Chain) fails D
       fail unreadable(number, "it wasn't written after the entries that are now before it")
     }
 
-    (json.decode_saved<Entry>(envelope.entry.text()), earlier.followed_by(envelope))
+    (json.decode_saved<Entry>(envelope.entry.text()), earlier.followed_by(envelope, contents))
   } catch json.Error(error) {
     fail unreadable(number, "{error}")
   }
@@ -78,8 +82,12 @@ fn Chain.leads_to(self, next: Envelope) -> Bool {
   if next.earlier_crc32 is some(expected) { expected == @crc32 } else { not @is_linked }
 }
 
-fn Chain.followed_by(self, next: Envelope) -> Chain {
-  Chain { crc32: crc.crc32(@crc32, next.entry.text()), is_linked: next.earlier_crc32 is not none }
+fn Chain.followed_by(self, next: Envelope, contents: [u8]) -> Chain {
+  Chain {
+    crc32: crc.crc32(@crc32, next.entry.text()),
+    last_file_crc32: crc.crc32(0, contents),
+    is_linked: next.earlier_crc32 is not none,
+  }
 }
 
 fn unreadable(number: Int, why: Str) -> Damage { Damage { number, fault: :unreadable(why) } }
@@ -95,7 +103,16 @@ pub fn load(folder: grants.Readable, number: Int, earlier: Chain) -> (Entry, Cha
   decode(number, contents, earlier)
 }
 
-pub fn has(folder: grants.Readable, number: Int) -> Bool { folder.exists(file_name(number)) }
+// Fails unless the folder still has the file that `chain` ends with.
+pub fn check_last(folder: grants.Readable, number: Int, chain: Chain) {
+  contents = folder.read(file_name(number)) catch io.Error { reason: :missing, .. } {
+    fail Damage { number, fault: :missing }
+  }
+
+  if crc.crc32(0, contents) != chain.last_file_crc32 {
+    fail unreadable(number, "it has changed since this journal was opened")
+  }
+}
 
 // If this fails, the entry may still have been saved. A writer that loses a race for the number
 // gets `:busy` while the winner is saving, so it gets the same once the winner has finished.

@@ -79,10 +79,10 @@ fn apply_stored(edit book: Book, number: Int, entry: Entry) {
 // Reads the entries that `book` doesn't have yet, which come from other writers or from a call that
 // failed after saving. The methods below do this for themselves.
 pub fn Journal.refresh(edit self) fails Damage | io.Error uses files {
-  // If the folder was restored from an older copy, adding to it would leave a gap.
-  last = @book.size()
-  if last > 0 and not entry_files.has(@folder.readable, last) {
-    fail Damage { number: last, fault: :missing }
+  // If the folder was restored from an older copy, adding to it would leave a gap, or follow
+  // entries that this book doesn't have.
+  if @book.size() > 0 {
+    entry_files.check_last(@folder.readable, @book.size(), @chain)
   }
 
   loop {

@@ -46,3 +46,16 @@ test "another journal's next entry isn't taken for another writer's" {
   expect journal.refresh() fails Damage { number: 4, fault: :unreadable(_) }
   expect journal.book.size() == 3
 }
+
+test "nothing is added once the folder has a different history of the same length" {
+  var journal = ours()
+  _ = theirs()
+  for number in 1..=3 { copy_theirs_over_ours(number) }
+
+  expect journal.record_loan(loan_of("L4", 7, 100)) fails Damage {
+    number: 3,
+    fault: :unreadable(_),
+  }
+
+  expect reopen("ours").book == reopen("theirs").book
+}

@@ -2,8 +2,10 @@
 // history doesn't slow a split or a return.
 
 import ./entries { Loan, Recall, Return, Settlement }
-import ./settling { Outstanding, deduct, is_oldest_first, settle, spares_newer }
-import ./splitting { Balance, allocate, asked_of, has_distinct_ids, shares_by_age }
+import ./settling { Outstanding, deduct, due_to, given_to, is_oldest_first, settle, spares_newer }
+import ./splitting {
+  Balance, allocate, asked_of, balance_by_id, has_distinct_ids, open_on, recalled_on, shares_by_age,
+}
 
 // A return is for more shares than its loan has open.
 pub data Excess { open: Int }
@@ -29,6 +31,10 @@ pub fn Position.add_loan(edit self, loan: Loan) {
 
   claim @loans.size == old @loans.size + 1
   claim @loans.has(Balance { loan: loan.id, opened: loan.opened, open: loan.quantity, recalled: 0 })
+  claim every id: Text {
+    open_on(id, @loans) == (if id == loan.id { loan.quantity } else { open_on(id, old @loans) })
+      and recalled_on(id, @loans) == (if id == loan.id { 0 } else { recalled_on(id, old @loans) })
+  }
 
   at = @loans.find_where(other => other.opened > loan.opened) else @loans.size
   @loans.insert(at, Balance {
@@ -55,8 +61,22 @@ pub fn Position.add_recall(edit self, recall: Recall) {
     }
   }
 
+  claim if succeeds {
+    every id: Text {
+      open_on(id, @loans) == open_on(id, old @loans)
+        and recalled_on(id, @loans) == recalled_on(id, old @loans) + asked_of(id, allocations)
+    }
+  }
+
   shares = shares_by_age(@loans, recall.quantity, recall.lot_size)
   for at, share in shares { @loans[at].recalled += share }
+  prove every id: Text {
+    recalled_on(id, @loans) == recalled_on(id, old @loans) + asked_of(id, allocations)
+  } by {
+    balance_by_id(old @loans, id)
+    balance_by_id(@loans, id)
+  }
+
   @recalls.push(Outstanding { recall: recall.id, quantity: recall.quantity })
 }
 
@@ -67,10 +87,7 @@ pub fn Position.settlements_for(self, returned: Return) -> List<Settlement> {
     == @loans.any(loan => loan.loan == returned.loan and returned.quantity <= loan.open)
   claim if succeeds { is_oldest_first(result, @recalls) }
   claim if succeeds {
-    every loan in @loans {
-      loan.loan != returned.loan
-        or result.sum(part => part.quantity) == min(returned.quantity, loan.recalled)
-    }
+    result.sum(part => part.quantity) == min(returned.quantity, recalled_on(returned.loan, @loans))
   }
 
   loan = @loans[@place_of(returned)]
@@ -91,6 +108,21 @@ pub fn Position.add_return(edit self, returned: Return) {
 
   claim if succeeds {
     @loans.sum(loan => loan.open) == (old @loans).sum(loan => loan.open) - returned.quantity
+  }
+
+  claim if succeeds {
+    every id: Text {
+      back = if id == returned.loan { returned.quantity } else { 0 }
+      open_on(id, @loans) == open_on(id, old @loans) - back
+        and recalled_on(id, @loans) == max(recalled_on(id, old @loans) - back, 0)
+    }
+  }
+
+  claim if succeeds {
+    every id: Text {
+      due_to(id, @recalls)
+        == due_to(id, old @recalls) - given_to(id, (old self).settlements_for(returned))
+    }
   }
 
   at = @place_of(returned)

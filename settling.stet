@@ -5,6 +5,16 @@ import ./entries { Quantity, Settlement }
 // The shares that a recall is still waiting for.
 pub data Outstanding { recall: Text, quantity: Quantity }
 
+// The shares that one recall is waiting for, which is 0 if it isn't among `recalls`.
+pub spec fn due_to(recall: Str, recalls: [Outstanding]) -> Int {
+  recalls.sum(waiting => if waiting.recall == recall { waiting.quantity } else { 0 })
+}
+
+// All that `settlements` give to one recall.
+pub spec fn given_to(recall: Str, settlements: [Settlement]) -> Int {
+  settlements.sum(part => if part.recall == recall { part.quantity } else { 0 })
+}
+
 // Whether `settlements` go to the first of `recalls` in order, give none more than it's waiting
 // for, and move on from one only when it's settled in full.
 pub spec fn is_oldest_first(settlements: [Settlement], recalls: [Outstanding]) -> Bool {
@@ -43,6 +53,9 @@ pub fn deduct(edit recalls: List<Outstanding>, settlements: [Settlement]) {
   claim recalls.sum(recall => recall.quantity)
     == (old recalls).sum(recall => recall.quantity) - settlements.sum(part => part.quantity)
   claim spares_newer(old recalls, recalls)
+  claim every id: Text {
+    due_to(id, recalls) == due_to(id, old recalls) - given_to(id, settlements)
+  }
 
   last = settlements.last() else return
   recalls.remove_range(0, settlements.size - 1)

@@ -28,6 +28,26 @@ pub spec fn has_distinct_ids(loans: [Balance]) -> Bool {
   }
 }
 
+// The shares that one loan has open, which is 0 if it isn't among `loans`.
+pub spec fn open_on(loan: Str, loans: [Balance]) -> Int {
+  loans.sum(balance => if balance.loan == loan { balance.open } else { 0 })
+}
+
+pub spec fn recalled_on(loan: Str, loans: [Balance]) -> Int {
+  loans.sum(balance => if balance.loan == loan { balance.recalled } else { 0 })
+}
+
+// Among loans with distinct ids, those sums are just a lookup.
+pub proof fn balance_by_id(loans: [Balance], id: Str) {
+  require has_distinct_ids(loans)
+
+  claim if loans.first_where(balance => balance.loan == id) is some(balance) {
+    open_on(id, loans) == balance.open and recalled_on(id, loans) == balance.recalled
+  } else {
+    open_on(id, loans) == 0 and recalled_on(id, loans) == 0
+  }
+}
+
 // All that `allocations` ask of one loan.
 pub spec fn asked_of(loan: Str, allocations: [Allocation]) -> Int {
   allocations.sum(part => if part.loan == loan { part.quantity } else { 0 })

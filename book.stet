@@ -2,8 +2,10 @@
 
 import ./entries { Allocation, Entry, Loan, Recall, RecallEntry, Return, ReturnEntry, Settlement }
 import ./position { Excess, Position }
-import ./settling { Outstanding, is_oldest_first, spares_newer }
-import ./splitting { Balance, Shortfall, allocate, asked_of, can_meet, is_lawful }
+import ./settling { Outstanding, due_to, is_oldest_first, outstanding_by_id, spares_newer }
+import ./splitting {
+  Balance, Shortfall, allocate, asked_of, balance_by_id, can_meet, is_lawful, open_on, recalled_on,
+}
 
 // Why the rules don't allow something. A refusal changes nothing.
 pub type Refusal =
@@ -38,8 +40,22 @@ pub type Book {
   recalls: Map<Text, RecallEntry> = Map(),
   returns: Map<Text, ReturnEntry> = Map(),
 }
-  claim every _, position in @positions {
-    every balance in position.loans { @loans.has(balance.loan) }
+  claim every id, loan in @loans { loan.id == id and @positions.has(loan.security) }
+  claim every id, entry in @recalls { entry.recall.id == id }
+
+  // A balance is kept under its own loan's security and date, which decide when it's recalled.
+  claim every security, position in @positions {
+    every balance in position.loans {
+      @loans.get(balance.loan) is some(loan)
+        and loan.security == security
+        and loan.opened == balance.opened
+    }
+  }
+
+  claim every security, position in @positions {
+    every waiting in position.recalls {
+      @recalls.get(waiting.recall) is some(entry) and entry.recall.security == security
+    }
   }
 
 internal fn Book.new() -> Book { Book {} }
@@ -63,6 +79,12 @@ pub fn Book.all_recalls(self) -> List<RecallState> {
 }
 
 fn Book.state_of_loan(self, loan: Loan) -> LoanState {
+  spec loans = @balances(loan.security)
+
+  claim result.loan == loan
+  claim result.open == open_on(loan.id, loans) and result.recalled == recalled_on(loan.id, loans)
+
+  proof balance_by_id(loans, loan.id)
   match @balances(loan.security).first_where(balance => balance.loan == loan.id) {
     some(balance) => LoanState { loan, open: balance.open, recalled: balance.recalled }
     none => LoanState { loan, open: 0, recalled: 0 }  // It's closed.
@@ -70,6 +92,10 @@ fn Book.state_of_loan(self, loan: Loan) -> LoanState {
 }
 
 fn Book.state_of_recall(self, entry: RecallEntry) -> RecallState {
+  claim result.recall == entry.recall and result.allocations == entry.allocations
+  claim result.outstanding == due_to(entry.recall.id, @outstanding(entry.recall.security))
+
+  proof outstanding_by_id(@outstanding(entry.recall.security), entry.recall.id)
   waiting = @outstanding(entry.recall.security).first_where(it => it.recall == entry.recall.id)
   RecallState {
     recall: entry.recall,
@@ -114,8 +140,9 @@ internal fn Book.settlements_for(self, returned: Return) -> List<Settlement> fai
 
   if @returns.has(returned.id) { fail :duplicate_id(returned.id) }
   loan = @loans.get(returned.loan) else fail :unknown_loan(returned.loan)
-  position = @positions.get(loan.security) else panic("each loan's security has a position")
-  position.settlements_for(returned) catch Excess(excess) { fail :exceeds_loan(excess.open) }
+  @positions[loan.security].settlements_for(returned) catch Excess(excess) {
+    fail :exceeds_loan(excess.open)
+  }
 }
 
 // Fails unless `entry` is just what the rules give for the book as it stands.
@@ -162,24 +189,50 @@ internal fn Book.apply(edit self, entry: Entry) fails Refusal {
 
   @check(entry)
   match entry {
-    :loan(loan) => {
-      @positions.get_or_insert(loan.security, Position.new()).add_loan(loan)
-      @loans[loan.id] = loan
-    }
-    :recall(split) => {
-      @positions[split.recall.security].add_recall(split.recall) catch _ {
-        panic("the recall was just checked")
-      }
-
-      @recalls[split.recall.id] = split
-    }
-    :returned(receipt) => {
-      security = @loans[receipt.returned.loan].security
-      @positions[security].add_return(receipt.returned) catch _ {
-        panic("the return was just checked")
-      }
-
-      @returns[receipt.returned.id] = receipt
-    }
+    :loan(loan) => @apply_loan(loan)
+    :recall(split) => @apply_recall(split)
+    :returned(receipt) => @apply_return(receipt)
   }
+}
+
+fn Book.apply_loan(edit self, loan: Loan) {
+  proved require not @loans.has(loan.id)
+
+  claim @size() == (old self).size() + 1
+
+  @positions.get_or_insert(loan.security, Position.new()).add_loan(loan)
+  @loans[loan.id] = loan
+}
+
+fn Book.apply_recall(edit self, split: RecallEntry) {
+  spec recall = split.recall
+
+  proved require @allocations_for(recall) returns allocations and allocations == split.allocations
+
+  claim @size() == (old self).size() + 1
+  claim every at, loan in (old self).balances(recall.security) {
+    @balances(recall.security).get(at)
+      == Balance { ..loan, recalled: loan.recalled + asked_of(loan.loan, split.allocations) }
+  }
+
+  @positions[split.recall.security].add_recall(split.recall) catch _ {
+    panic("the recall was just checked")
+  }
+
+  @recalls[split.recall.id] = split
+}
+
+fn Book.apply_return(edit self, receipt: ReturnEntry) {
+  proved require @settlements_for(receipt.returned) returns settlements
+    and settlements == receipt.settlements
+
+  claim @size() == (old self).size() + 1
+  claim every security: Text {
+    spares_newer((old self).outstanding(security), @outstanding(security))
+  }
+
+  security = @loans[receipt.returned.loan].security
+  @positions[security].add_return(receipt.returned) catch _ { panic("the return was just checked") }
+
+  @returns[receipt.returned.id] = receipt
 }

@@ -2,7 +2,10 @@
 // history doesn't slow a split or a return.
 
 import ./entries { Loan, Recall, Return, Settlement }
-import ./settling { Outstanding, deduct, due_to, given_to, is_oldest_first, settle, spares_newer }
+import ./settling {
+  Outstanding, deduct, due_to, given_to, has_distinct_recalls, is_oldest_first, settle,
+  spares_newer,
+}
 import ./splitting {
   Balance, allocate, asked_of, balance_by_id, has_distinct_ids, open_on, recalled_on, shares_by_age,
 }
@@ -16,6 +19,7 @@ pub type Position {
   pub readonly recalls: List<Outstanding> = [],
 }
   claim has_distinct_ids(@loans)
+  claim has_distinct_recalls(@recalls)
   claim every newer in 0..@loans.size {
     every older in 0..newer { @loans[older].opened <= @loans[newer].opened }
   }
@@ -31,6 +35,10 @@ pub fn Position.add_loan(edit self, loan: Loan) {
 
   claim @loans.size == old @loans.size + 1
   claim @loans.has(Balance { loan: loan.id, opened: loan.opened, open: loan.quantity, recalled: 0 })
+  claim every balance in @loans {
+    (old @loans).has(balance) or (balance.loan == loan.id and balance.opened == loan.opened)
+  }
+
   claim every id: Text {
     open_on(id, @loans) == (if id == loan.id { loan.quantity } else { open_on(id, old @loans) })
       and recalled_on(id, @loans) == (if id == loan.id { 0 } else { recalled_on(id, old @loans) })
@@ -48,6 +56,8 @@ pub fn Position.add_loan(edit self, loan: Loan) {
 // Marks as recalled the shares that `allocate` gives for this recall.
 pub fn Position.add_recall(edit self, recall: Recall) {
   spec allocations = allocate(old @loans, recall.quantity, recall.lot_size)
+
+  proved require every other in @recalls { other.recall != recall.id }
 
   claim if fails { identical(self, old self) }
   claim if succeeds {

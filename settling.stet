@@ -10,6 +10,20 @@ pub spec fn due_to(recall: Str, recalls: [Outstanding]) -> Int {
   recalls.sum(waiting => if waiting.recall == recall { waiting.quantity } else { 0 })
 }
 
+pub spec fn has_distinct_recalls(recalls: [Outstanding]) -> Bool {
+  every a in 0..recalls.size {
+    every b in 0..a { recalls[a].recall != recalls[b].recall }
+  }
+}
+
+// Among recalls with distinct ids, that sum is just a lookup.
+pub proof fn outstanding_by_id(recalls: [Outstanding], id: Str) {
+  require has_distinct_recalls(recalls)
+
+  claim due_to(id, recalls)
+    == (recalls.first_where(waiting => waiting.recall == id)?.quantity else 0)
+}
+
 // All that `settlements` give to one recall.
 pub spec fn given_to(recall: Str, settlements: [Settlement]) -> Int {
   settlements.sum(part => if part.recall == recall { part.quantity } else { 0 })

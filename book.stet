@@ -2,7 +2,9 @@
 
 import ./entries { Allocation, Entry, Loan, Recall, RecallEntry, Return, ReturnEntry, Settlement }
 import ./position { Excess, Position }
-import ./settling { Outstanding, due_to, is_oldest_first, outstanding_by_id, spares_newer }
+import ./settling {
+  Outstanding, due_to, given_to, is_oldest_first, outstanding_by_id, spares_newer,
+}
 import ./splitting {
   Balance, Shortfall, allocate, asked_of, balance_by_id, can_meet, is_lawful, open_on, recalled_on,
 }
@@ -63,19 +65,69 @@ internal fn Book.new() -> Book { Book {} }
 // Returns how many entries have been applied. Each has an id of its own in one of the maps.
 pub fn Book.size(self) -> Int { @loans.size + @recalls.size + @returns.size }
 
-pub fn Book.loan(self, id: Str) -> LoanState? { @state_of_loan(try @loans.get(id)) }
+pub fn Book.loan(self, id: Str) -> LoanState? {
+  claim if @loans.get(id) is some(loan) {
+    result is some(state)
+      and state.loan == loan
+      and state.open == @open_on(id)
+      and state.recalled == @recalled_on(id)
+  } else {
+    result is none
+  }
 
-pub fn Book.recall(self, id: Str) -> RecallState? { @state_of_recall(try @recalls.get(id)) }
+  @state_of_loan(try @loans.get(id))
+}
+
+pub fn Book.recall(self, id: Str) -> RecallState? {
+  claim if @recalls.get(id) is some(entry) {
+    result is some(state)
+      and state.recall == entry.recall
+      and state.allocations == entry.allocations
+      and state.outstanding == @due_to(id)
+  } else {
+    result is none
+  }
+
+  @state_of_recall(try @recalls.get(id))
+}
 
 // Returns what the return with this id settled.
-pub fn Book.settlements(self, id: Str) -> List<Settlement>? { (try @returns.get(id)).settlements }
+pub fn Book.settlements(self, id: Str) -> List<Settlement>? {
+  claim result == @returns.get(id)?.settlements
+
+  (try @returns.get(id)).settlements
+}
 
 // Returns every loan, open or closed, in the order they were recorded.
-pub fn Book.all_loans(self) -> List<LoanState> { @loans.map((_, loan) => @state_of_loan(loan)) }
+pub fn Book.all_loans(self) -> List<LoanState> {
+  claim result.size == @loans.size
+  claim every at, id in @loans.keys() { @loan(id) == result[at] }
+
+  @loans.map((_, loan) => @state_of_loan(loan))
+}
 
 // Returns every recall, outstanding or settled, with the oldest first.
 pub fn Book.all_recalls(self) -> List<RecallState> {
+  claim result.size == @recalls.size
+  claim every at, id in @recalls.keys() { @recall(id) == result[at] }
+
   @recalls.map((_, entry) => @state_of_recall(entry))
+}
+
+// The balances that the lookups report. They're 0 for an id that isn't in the book.
+spec fn Book.open_on(self, id: Str) -> Int {
+  loan = @loans.get(id) else return 0
+  open_on(id, @balances(loan.security))
+}
+
+spec fn Book.recalled_on(self, id: Str) -> Int {
+  loan = @loans.get(id) else return 0
+  recalled_on(id, @balances(loan.security))
+}
+
+spec fn Book.due_to(self, id: Str) -> Int {
+  entry = @recalls.get(id) else return 0
+  due_to(id, @outstanding(entry.recall.security))
 }
 
 fn Book.state_of_loan(self, loan: Loan) -> LoanState {
@@ -169,9 +221,62 @@ internal spec fn Book.is_lawful(self, entry: Entry) -> Bool {
   }
 }
 
+// Whether this is the book `was` with `entry` added, and no other change to what the lookups
+// report.
+internal spec fn Book.follows(self, was: Book, entry: Entry) -> Bool {
+  match entry {
+    :loan(loan) => @follows_loan(was, loan)
+    :recall(split) => @follows_recall(was, split)
+    :returned(receipt) => @follows_return(was, receipt)
+  }
+}
+
+// A new loan is open for its whole quantity, with nothing recalled.
+spec fn Book.follows_loan(self, was: Book, loan: Loan) -> Bool {
+  not was.loans.has(loan.id)
+    and identical(@recalls, was.recalls)
+    and identical(@returns, was.returns)
+    and every id: Text {
+      @loans.get(id) == (if id == loan.id { loan } else { was.loans.get(id) })
+        and @open_on(id) == (if id == loan.id { loan.quantity } else { was.open_on(id) })
+        and @recalled_on(id) == was.recalled_on(id)
+        and @due_to(id) == was.due_to(id)
+    }
+}
+
+// A new recall waits for its whole quantity, and each loan owes what it was asked for.
+spec fn Book.follows_recall(self, was: Book, split: RecallEntry) -> Bool {
+  recall = split.recall
+  not was.recalls.has(recall.id)
+    and identical(@loans, was.loans)
+    and identical(@returns, was.returns)
+    and every id: Text {
+      @recalls.get(id) == (if id == recall.id { split } else { was.recalls.get(id) })
+        and @open_on(id) == was.open_on(id)
+        and @recalled_on(id) == was.recalled_on(id) + asked_of(id, split.allocations)
+        and @due_to(id) == (if id == recall.id { recall.quantity } else { was.due_to(id) })
+    }
+}
+
+// A return comes off its own loan, recalled shares first, and off the recalls that it settled.
+spec fn Book.follows_return(self, was: Book, receipt: ReturnEntry) -> Bool {
+  returned = receipt.returned
+  not was.returns.has(returned.id)
+    and identical(@loans, was.loans)
+    and identical(@recalls, was.recalls)
+    and every id: Text {
+      back = if id == returned.loan { returned.quantity } else { 0 }
+      @returns.get(id) == (if id == returned.id { receipt } else { was.returns.get(id) })
+        and @open_on(id) == was.open_on(id) - back
+        and @recalled_on(id) == max(was.recalled_on(id) - back, 0)
+        and @due_to(id) == was.due_to(id) - given_to(id, receipt.settlements)
+    }
+}
+
 internal fn Book.apply(edit self, entry: Entry) fails Refusal {
   claim if succeeds { (old self).is_lawful(entry) } else { identical(self, old self) }
   claim if succeeds { @size() == (old self).size() + 1 }
+  claim if succeeds { @follows(old self, entry) }
 
   // What an entry asks of a loan is marked as recalled, so no later recall can ask for it again.
   claim if succeeds and entry is :recall(RecallEntry { recall, allocations }) {
@@ -199,6 +304,7 @@ fn Book.apply_loan(edit self, loan: Loan) {
   proved require not @loans.has(loan.id)
 
   claim @size() == (old self).size() + 1
+  claim @follows_loan(old self, loan)
 
   @positions.get_or_insert(loan.security, Position.new()).add_loan(loan)
   @loans[loan.id] = loan
@@ -210,6 +316,7 @@ fn Book.apply_recall(edit self, split: RecallEntry) {
   proved require @allocations_for(recall) returns allocations and allocations == split.allocations
 
   claim @size() == (old self).size() + 1
+  claim @follows_recall(old self, split)
   claim every at, loan in (old self).balances(recall.security) {
     @balances(recall.security).get(at)
       == Balance { ..loan, recalled: loan.recalled + asked_of(loan.loan, split.allocations) }
@@ -227,6 +334,7 @@ fn Book.apply_return(edit self, receipt: ReturnEntry) {
     and settlements == receipt.settlements
 
   claim @size() == (old self).size() + 1
+  claim @follows_return(old self, receipt)
   claim every security: Text {
     spares_newer((old self).outstanding(security), @outstanding(security))
   }

@@ -186,9 +186,8 @@ internal fn Book.allocations_for(self, recall: Recall) -> List<Allocation> fails
 }
 
 internal fn Book.settlements_for(self, returned: Return) -> List<Settlement> fails Refusal {
-  claim if succeeds {
-    @loans.get(returned.loan) is some(loan) and is_oldest_first(result, @outstanding(loan.security))
-  }
+  claim succeeds == @can_take_back(returned)
+  claim if succeeds { @is_lawful_return(returned, result) }
 
   if @returns.has(returned.id) { fail :duplicate_id(returned.id) }
   loan = @loans.get(returned.loan) else fail :unknown_loan(returned.loan)
@@ -200,6 +199,7 @@ internal fn Book.settlements_for(self, returned: Return) -> List<Settlement> fai
 // Fails unless `entry` is just what the rules give for the book as it stands.
 internal fn Book.check(self, entry: Entry) fails Refusal {
   claim if succeeds { @is_lawful(entry) }
+  claim succeeds == @accepts(entry)
 
   match entry {
     :loan(loan) => if @loans.has(loan.id) { fail :duplicate_id(loan.id) }
@@ -210,15 +210,37 @@ internal fn Book.check(self, entry: Entry) fails Refusal {
   }
 }
 
-// Whether `entry` keeps rules 1 to 5 of NOTES.md.
+internal spec fn Book.accepts(self, entry: Entry) -> Bool {
+  match entry {
+    :loan(loan) => not @loans.has(loan.id)
+    :recall(split) => @allocations_for(split.recall) returns parts and parts == split.allocations
+    :returned(receipt) =>
+      @settlements_for(receipt.returned) returns parts and parts == receipt.settlements
+  }
+}
+
+// Whether `entry` keeps rules 1 to 6 of NOTES.md.
 internal spec fn Book.is_lawful(self, entry: Entry) -> Bool {
   match entry {
     :loan(_) => true
     :recall(RecallEntry { recall, allocations }) =>
       is_lawful(allocations, @balances(recall.security), recall.quantity, recall.lot_size)
-    :returned(ReturnEntry { returned, settlements }) => @loans.get(returned.loan) is some(loan)
-      and is_oldest_first(settlements, @outstanding(loan.security))
+    :returned(ReturnEntry { returned, settlements }) => @is_lawful_return(returned, settlements)
   }
+}
+
+// Whether the settlements go to the oldest recalls, and add up to all the recalled shares that came
+// back. Without the sum, a return could settle nothing.
+spec fn Book.is_lawful_return(self, returned: Return, settlements: [Settlement]) -> Bool {
+  @loans.get(returned.loan) is some(loan)
+    and returned.quantity <= @open_on(returned.loan)
+    and is_oldest_first(settlements, @outstanding(loan.security))
+    and settlements.sum(part => part.quantity)
+      == min(returned.quantity, @recalled_on(returned.loan))
+}
+
+internal spec fn Book.can_take_back(self, returned: Return) -> Bool {
+  not @returns.has(returned.id) and returned.quantity <= @open_on(returned.loan)
 }
 
 // Whether this is the book `was` with `entry` added, and no other change to what the lookups
@@ -274,6 +296,8 @@ spec fn Book.follows_return(self, was: Book, receipt: ReturnEntry) -> Bool {
 }
 
 internal fn Book.apply(edit self, entry: Entry) fails Refusal {
+  claim succeeds == (old self).accepts(entry)
+  claim never panics
   claim if succeeds { (old self).is_lawful(entry) } else { identical(self, old self) }
   claim if succeeds { @size() == (old self).size() + 1 }
   claim if succeeds { @follows(old self, entry) }

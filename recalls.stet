@@ -14,7 +14,7 @@ import io
 import ./book as books
 import ./entries
 import ./entry_files { Chain }
-import ./splitting { is_lawful }
+import ./splitting { can_meet, is_lawful }
 
 pub type Quantity = entries.Quantity
 pub type Loan = entries.Loan
@@ -95,6 +95,16 @@ pub fn Journal.refresh(edit self) fails Damage | io.Error uses files {
 }
 
 pub fn Journal.record_loan(edit self, loan: Loan) fails Refusal | Damage | io.Error uses files {
+  claim never uses files except [files.read, entry_files.make_durable, Journal.add]
+  claim before Journal.add(_, _) { Journal.refresh returned _ }
+  claim if succeeds { @has_recorded(:loan(loan)) }
+  claim if succeeds {
+    @book.loan(loan.id) == LoanState { loan, open: loan.quantity, recalled: 0 }
+  }
+
+  claim if fails Refusal(_) { @book.loan(loan.id) is not none }
+  claim if fails Refusal(_) or fails Damage(_) { entry_files.save never called }
+
   @refresh()
   @add(:loan(loan))
 }
@@ -112,6 +122,12 @@ pub fn Journal.split(edit self, recall: Recall) -> Split fails Refusal | Damage 
       )
   }
 
+  claim if fails Refusal(_) {
+    @book.recall(recall.id) is not none
+      or not can_meet(@book.balances(recall.security), recall.quantity, recall.lot_size)
+  }
+
+  claim never uses files except [files.read, entry_files.make_durable]
   claim entry_files.save never called
 
   @refresh()
@@ -121,6 +137,22 @@ pub fn Journal.split(edit self, recall: Recall) -> Split fails Refusal | Damage 
 // Records a split, unless the loans have changed so that the recall would now be split another way,
 // or refused. The split is used up even if this fails.
 pub fn Journal.commit(edit self, take split: Split) fails Refusal | Damage | io.Error uses files {
+  spec entry = RecallEntry { recall: old split.recall, allocations: old split.allocations }
+
+  claim never uses files except [files.read, entry_files.make_durable, Journal.add]
+  claim before Journal.add(_, _) { Journal.refresh returned _ }
+  claim if succeeds { @has_recorded(:recall(entry)) }
+  claim if succeeds {
+    @book.recall(entry.recall.id) == RecallState {
+      recall: entry.recall,
+      allocations: entry.allocations,
+      outstanding: entry.recall.quantity,
+    }
+  }
+
+  claim if fails Refusal(_) { not @book.accepts(:recall(entry)) }
+  claim if fails Refusal(_) or fails Damage(_) { entry_files.save never called }
+
   Split { recall, allocations } = take split
   @refresh()
   @add(:recall(RecallEntry { recall, allocations }))
@@ -132,20 +164,40 @@ pub fn Split.cancel(take self) { Split { .. } = take self }
 // Records a return, and says which recalls it settled, with the oldest first.
 pub fn Journal.record_return(edit self, returned: Return) -> List<Settlement>
     fails Refusal | Damage | io.Error uses files {
+  claim never uses files except [files.read, entry_files.make_durable, Journal.add]
+  claim before Journal.add(_, _) { Journal.refresh returned _ }
+  claim if succeeds {
+    @has_recorded(:returned(ReturnEntry { returned, settlements: result }))
+  }
+
+  claim if succeeds { @book.settlements(returned.id) == result }
+  claim if fails Refusal(_) { not @book.can_take_back(returned) }
+  claim if fails Refusal(_) or fails Damage(_) { entry_files.save never called }
+
   @refresh()
   settlements = @book.settlements_for(returned)
   @add(:returned(ReturnEntry { returned, settlements }))
   settlements
 }
 
+// Whether this call saved `entry`, which was lawful for the book as it then stood, and is the last
+// change to the book.
+spec fn Journal.has_recorded(self, entry: Entry) -> Bool {
+  entry_files.save(entry: entry) returned _
+    and any Book.check(was, _) returned _ { was.is_lawful(entry) and @book.follows(was, entry) }
+}
+
 // Every new entry goes through here. The book changes only once the entry is on the disk.
 fn Journal.add(edit self, entry: Entry) {
-  claim before entry_files.save(_, _, saved, _) { (old @book).is_lawful(saved) }
-  claim if succeeds {
-    entry_files.save(entry: entry) returned _
-  } else {
-    identical(@book, old @book)
+  claim never uses files except [entry_files.save]
+  claim before entry_files.save(_, number, saved, _) {
+    number == (old @book).size() + 1 and saved == entry and (old @book).is_lawful(saved)
   }
+
+  claim if succeeds { @has_recorded(entry) and @book.follows(old @book, entry) }
+  claim if fails Refusal(_) { entry_files.save never called }
+  claim (fails Refusal(_)) == not (old @book).accepts(entry)
+  claim if fails { identical(@book, old @book) }
 
   @book.check(entry)
   @chain = entry_files.save(@folder, @book.size() + 1, entry, @chain)

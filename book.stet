@@ -6,7 +6,8 @@ import ./settling {
   Outstanding, due_to, given_to, is_oldest_first, outstanding_by_id, spares_newer,
 }
 import ./splitting {
-  Balance, Shortfall, allocate, asked_of, balance_by_id, can_meet, is_lawful, open_on, recalled_on,
+  Balance, Shortfall, allocate, asked_of, balance_by_id, can_meet, is_lawful, is_most, open_on,
+  recalled_on,
 }
 
 // Why the rules don't allow something. A refusal changes nothing.
@@ -174,6 +175,7 @@ internal fn Book.allocations_for(self, recall: Recall) -> List<Allocation> fails
   claim succeeds
     == (not @recalls.has(recall.id) and can_meet(loans, recall.quantity, recall.lot_size))
   claim if succeeds { is_lawful(result, loans, recall.quantity, recall.lot_size) }
+  claim if fails :cannot_split(most) { is_most(most, loans, recall.lot_size) }
 
   if @recalls.has(recall.id) { fail :duplicate_id(recall.id) }
   allocate(

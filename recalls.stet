@@ -14,7 +14,7 @@ import io
 import ./book as books
 import ./entries
 import ./entry_files { Chain }
-import ./splitting { can_meet, is_lawful }
+import ./splitting { can_meet, is_lawful, is_most }
 
 pub type Quantity = entries.Quantity
 pub type Loan = entries.Loan
@@ -125,6 +125,10 @@ pub fn Journal.split(edit self, recall: Recall) -> Split fails Refusal | Damage 
   claim if fails Refusal(_) {
     @book.recall(recall.id) is not none
       or not can_meet(@book.balances(recall.security), recall.quantity, recall.lot_size)
+  }
+
+  claim if fails Refusal(:cannot_split(most)) {
+    is_most(most, @book.balances(recall.security), recall.lot_size)
   }
 
   claim never uses files except [files.read, entry_files.make_durable]

@@ -22,6 +22,11 @@ pub spec fn can_meet(loans: [Balance], quantity: Int, lot_size: Quantity) -> Boo
   }
 }
 
+// Whether the loans can meet a recall of `most` shares, if that's any, but not of one more.
+pub spec fn is_most(most: Int, loans: [Balance], lot_size: Quantity) -> Bool {
+  (most == 0 or can_meet(loans, most, lot_size)) and not can_meet(loans, most + 1, lot_size)
+}
+
 pub spec fn has_distinct_ids(loans: [Balance]) -> Bool {
   every a in 0..loans.size {
     every b in 0..a { loans[a].loan != loans[b].loan }
@@ -82,6 +87,7 @@ pub spec fn is_lawful(
 // the oldest first.
 pub fn shares_by_age(loans: [Balance], quantity: Quantity, lot_size: Quantity) -> List<Int> {
   claim succeeds == can_meet(loans, quantity, lot_size)
+  claim if fails Shortfall(shortfall) { is_most(shortfall.most, loans, lot_size) }
   claim if succeeds { 1 <= result.size <= loans.size and result.sum() == quantity }
   claim if succeeds { result[result.size - 1] > 0 }
   claim if succeeds {
@@ -99,6 +105,10 @@ pub fn shares_by_age(loans: [Balance], quantity: Quantity, lot_size: Quantity) -
   for at, loan in loans {
     invariant shares.size == at and left >= 1 and shares.sum() + left == quantity
     invariant shares.sum() == in_whole_lots(loans[..at], lot_size)
+    invariant most == 0 or can_meet(loans, most, lot_size)
+    invariant every last in 0..at {
+      in_whole_lots(loans[..last], lot_size) + loans[last].open - loans[last].recalled <= most
+    }
 
     available = loan.open - loan.recalled
     if left <= available {
@@ -155,6 +165,7 @@ fn allocations_of(loans: [Balance], shares: [Int]) -> List<Allocation> {
 
 pub fn allocate(loans: [Balance], quantity: Quantity, lot_size: Quantity) -> List<Allocation> {
   claim succeeds == can_meet(loans, quantity, lot_size)
+  claim if fails Shortfall(shortfall) { is_most(shortfall.most, loans, lot_size) }
   claim if succeeds and has_distinct_ids(loans) { is_lawful(result, loans, quantity, lot_size) }
 
   allocations_of(loans, shares_by_age(loans, quantity, lot_size))

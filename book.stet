@@ -45,6 +45,13 @@ pub type Book {
 }
   claim every id, loan in @loans { loan.id == id and @positions.has(loan.security) }
   claim every id, entry in @recalls { entry.recall.id == id }
+  claim every _, position in @positions {
+    every id, loan in @loans { open_on(id, position.loans) <= loan.quantity }
+  }
+
+  claim every _, position in @positions {
+    every id, entry in @recalls { due_to(id, position.recalls) <= entry.recall.quantity }
+  }
 
   // A balance is kept under its own loan's security and date, which decide when it's recalled.
   claim every security, position in @positions {
@@ -76,6 +83,9 @@ pub fn Book.loan(self, id: Str) -> LoanState? {
     result is none
   }
 
+  // A borrower never owes more than they hold, or holds more than they were lent.
+  claim if result is some(state) { 0 <= state.recalled <= state.open <= state.loan.quantity }
+
   @state_of_loan(try @loans.get(id))
 }
 
@@ -88,6 +98,9 @@ pub fn Book.recall(self, id: Str) -> RecallState? {
   } else {
     result is none
   }
+
+  // A recall never waits for more than it asked for.
+  claim if result is some(state) { 0 <= state.outstanding <= state.recall.quantity }
 
   @state_of_recall(try @recalls.get(id))
 }

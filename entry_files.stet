@@ -94,6 +94,8 @@ fn unreadable(number: Int, why: Str) -> Damage { Damage { number, fault: :unread
 
 // Returns the highest number in the folder, or 0 if it has no entries.
 pub fn last_number(folder: grants.Readable) -> Int {
+  claim if succeeds { result >= 0 }
+
   folder.list_names(".").filter_map(name => number_in(name)).max() else 0
 }
 

@@ -78,6 +78,13 @@ pub fn Position.add_recall(edit self, recall: Recall) {
     }
   }
 
+  claim if succeeds {
+    every id: Text {
+      due_to(id, @recalls)
+        == if id == recall.id { recall.quantity } else { due_to(id, old @recalls) }
+    }
+  }
+
   shares = shares_by_age(@loans, recall.quantity, recall.lot_size)
   for at, share in shares { @loans[at].recalled += share }
   prove every id: Text {
@@ -110,6 +117,7 @@ pub fn Position.add_return(edit self, returned: Return) {
     == (old @loans).any(loan => loan.loan == returned.loan and returned.quantity <= loan.open)
   claim if fails { identical(self, old self) }
   claim spares_newer(old @recalls, @recalls)
+  claim every id: Text { due_to(id, @recalls) <= due_to(id, old @recalls) }
   claim if succeeds {
     @recalls.sum(recall => recall.quantity)
       == (old @recalls).sum(recall => recall.quantity)

@@ -60,8 +60,16 @@ pub fn replay<E>(folder: grants.Readable, visit: fn(Int, Entry) fails E) -> Book
 }
 
 fn read_entries<E>(folder: grants.Readable, visit: fn(Int, Entry) fails E) -> (Book, Chain) {
+  // No entry is skipped.
+  claim if succeeds {
+    any entry_files.last_number(_) returned count { result.0.size() == count }
+  }
+
   var book = Book.new(), chain = Chain {}
-  for number in 1..=entry_files.last_number(folder) {
+  last = entry_files.last_number(folder)
+  for number in 1..=last {
+    invariant book.size() == number - 1
+
     (entry, longer) = entry_files.load(folder, number, chain)
       else fail Damage { number, fault: :missing }
     apply_stored(edit book, number, entry)
@@ -73,12 +81,25 @@ fn read_entries<E>(folder: grants.Readable, visit: fn(Int, Entry) fails E) -> (B
 }
 
 fn apply_stored(edit book: Book, number: Int, entry: Entry) {
+  claim succeeds == (old book).accepts(entry)
+  claim if succeeds {
+    (old book).is_lawful(entry) and book.follows(old book, entry)
+  } else {
+    identical(book, old book)
+  }
+
   book.apply(entry) catch refusal { fail Damage { number, fault: :against_rules(refusal) } }
 }
 
 // Reads the entries that `book` doesn't have yet, which come from other writers or from a call that
 // failed after saving. The methods below do this for themselves.
 pub fn Journal.refresh(edit self) fails Damage | io.Error uses files {
+  claim if succeeds {
+    last entry_files.load(_, number, _) returned none and number == @book.size() + 1
+  }
+
+  claim if succeeds { apply_stored never failed }
+
   // If the folder was restored from an older copy, adding to it would leave a gap, or follow
   // entries that this book doesn't have.
   if @book.size() > 0 {

@@ -4,6 +4,8 @@ import ./splitting { Shortfall }
 
 // Returns a position with a loan for each id, day of January and quantity.
 fn position_of(loans: [(Str, Int, Int)]) -> Position {
+  require Set.of(loans.map(loan => loan.0)).size == loans.size
+
   var position = Position.new()
   for (id, day, quantity) in loans { position.add_loan(loan_of(id, day, quantity)) }
   position

@@ -63,3 +63,10 @@ test "an entry that divides its shares another way is refused" {
   settlements: List<Settlement> = [Settlement { recall: "R2", quantity: 50 }]
   expect book.apply(:returned(ReturnEntry { returned, settlements })) fails :stale
 }
+
+test "a refusal says why" {
+  expect "{Refusal.duplicate_id("L1")}" == "L1 is already in the journal"
+  expect "{Refusal.unknown_loan("L2")}" == "there's no loan L2 in the journal"
+  expect "{Refusal.cannot_split(200)}" == "the open loans can meet a recall of at most 200 shares"
+  expect "{Refusal.exceeds_loan(50)}" == "the loan has only 50 shares open"
+}

@@ -108,3 +108,12 @@ test "other files in the folder aren't taken for entries" {
   _ = save(folder, 2, :loan(loan_of("L1", 4, 250)), Chain {})
   expect last_number(folder.readable) == 2
 }
+
+test "damage names its file" {
+  expect Damage { number: 7, fault: :missing }.text()
+    == "000000000007.json is missing from the journal"
+  expect unreadable(7, "its checksum is wrong").text()
+    == "000000000007.json can't be read as an entry: its checksum is wrong"
+  expect Damage { number: 7, fault: :against_rules(:stale) }.text()
+    == "000000000007.json breaks the rules: the shares aren't divided as the balances now call for"
+}

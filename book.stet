@@ -2,12 +2,9 @@
 
 import ./entries { Allocation, Entry, Loan, Recall, RecallEntry, Return, ReturnEntry, Settlement }
 import ./position { Excess, Position }
-import ./settling {
-  Outstanding, due_to, given_to, is_oldest_first, outstanding_by_id, spares_newer,
-}
+import ./settling { Outstanding, due_to, given_to, is_oldest_first, spares_newer }
 import ./splitting {
-  Balance, Shortfall, allocate, asked_of, balance_by_id, can_meet, is_lawful, is_most, open_on,
-  recalled_on,
+  Balance, Shortfall, allocate, asked_of, can_meet, is_lawful, is_most, open_on, recalled_on,
 }
 
 // Why the rules don't allow something. A refusal changes nothing.
@@ -150,7 +147,6 @@ fn Book.state_of_loan(self, loan: Loan) -> LoanState {
   claim result.loan == loan
   claim result.open == open_on(loan.id, loans) and result.recalled == recalled_on(loan.id, loans)
 
-  proof balance_by_id(loans, loan.id)
   match @balances(loan.security).first_where(balance => balance.loan == loan.id) {
     some(balance) => LoanState { loan, open: balance.open, recalled: balance.recalled }
     none => LoanState { loan, open: 0, recalled: 0 }  // It's closed.
@@ -161,7 +157,6 @@ fn Book.state_of_recall(self, entry: RecallEntry) -> RecallState {
   claim result.recall == entry.recall and result.allocations == entry.allocations
   claim result.outstanding == due_to(entry.recall.id, @outstanding(entry.recall.security))
 
-  proof outstanding_by_id(@outstanding(entry.recall.security), entry.recall.id)
   waiting = @outstanding(entry.recall.security).first_where(it => it.recall == entry.recall.id)
   RecallState {
     recall: entry.recall,
@@ -380,6 +375,11 @@ fn Book.apply_return(edit self, receipt: ReturnEntry) {
 
   security = @loans[receipt.returned.loan].security
   @positions[security].add_return(receipt.returned) catch _ { panic("the return was just checked") }
+
+  // No recall waits for more than it did. Saying so keeps the proof of Book's claims short.
+  prove every id, entry in @recalls {
+    due_to(id, @positions[security].recalls) <= entry.recall.quantity
+  }
 
   @returns[receipt.returned.id] = receipt
 }

@@ -16,14 +16,6 @@ pub spec fn has_distinct_recalls(recalls: [Outstanding]) -> Bool {
   }
 }
 
-// Among recalls with distinct ids, that sum is just a lookup.
-pub proof fn outstanding_by_id(recalls: [Outstanding], id: Str) {
-  require has_distinct_recalls(recalls)
-
-  claim due_to(id, recalls)
-    == (recalls.first_where(waiting => waiting.recall == id)?.quantity else 0)
-}
-
 // All that `settlements` give to one recall.
 pub spec fn given_to(recall: Str, settlements: [Settlement]) -> Int {
   settlements.sum(part => if part.recall == recall { part.quantity } else { 0 })
@@ -49,7 +41,6 @@ pub fn settle(recalls: [Outstanding], quantity: Int) -> List<Settlement> {
   var settlements = List<Settlement>(), left = quantity
   for at, recall in recalls {
     invariant settlements.size == at and left >= 0
-    invariant left == quantity - settlements.sum(part => part.quantity)
 
     if left == 0 { break }
     settlements.push(Settlement { recall: recall.recall, quantity: min(left, recall.quantity) })

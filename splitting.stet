@@ -105,7 +105,8 @@ pub fn shares_by_age(loans: [Balance], quantity: Quantity, lot_size: Quantity) -
   for at, loan in loans {
     invariant shares.size == at and left >= 1 and shares.sum() + left == quantity
     invariant shares.sum() == in_whole_lots(loans[..at], lot_size)
-    invariant most == 0 or can_meet(loans, most, lot_size)
+
+    // No loan so far could have finished a recall of more than `most`.
     invariant every last in 0..at {
       in_whole_lots(loans[..last], lot_size) + loans[last].open - loans[last].recalled <= most
     }

@@ -266,6 +266,7 @@ internal spec fn Book.follows(self, was: Book, entry: Entry) -> Bool {
 // A new loan is open for its whole quantity, with nothing recalled.
 spec fn Book.follows_loan(self, was: Book, loan: Loan) -> Bool {
   not was.loans.has(loan.id)
+    and every security: Text { @outstanding(security) == was.outstanding(security) }
     and identical(@recalls, was.recalls)
     and identical(@returns, was.returns)
     and every id: Text {
@@ -276,10 +277,16 @@ spec fn Book.follows_loan(self, was: Book, loan: Loan) -> Bool {
     }
 }
 
-// A new recall waits for its whole quantity, and each loan owes what it was asked for.
+// A new recall waits for its whole quantity, behind the older ones, and each loan owes what it was
+// asked for.
 spec fn Book.follows_recall(self, was: Book, split: RecallEntry) -> Bool {
   recall = split.recall
+  waiting = Outstanding { recall: recall.id, quantity: recall.quantity }
   not was.recalls.has(recall.id)
+    and @outstanding(recall.security) == was.outstanding(recall.security) + [waiting]
+    and every other: Text {
+      other == recall.security or @outstanding(other) == was.outstanding(other)
+    }
     and identical(@loans, was.loans)
     and identical(@returns, was.returns)
     and every id: Text {

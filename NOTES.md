@@ -14,6 +14,8 @@
 5. A return never settles a newer recall while an older one in that security is outstanding.
 6. What the borrowers owe in a security is exactly what its recalls are waiting for.
 7. Reopening the folder gives back everything that was acknowledged, once each, and nothing that was refused or cancelled.
+8. A loan is open for exactly its own quantity, less what has been returned on it.
+9. A return's settlements add up to exactly the recalled shares that came back.
 
 ## Other rules
 - Loans that were opened on the same date are recalled in the order they were recorded.

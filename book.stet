@@ -229,7 +229,7 @@ internal spec fn Book.accepts(self, entry: Entry) -> Bool {
   }
 }
 
-// Whether `entry` keeps rules 1 to 6 of NOTES.md.
+// Whether `entry` keeps rules 1 to 5 and 9 of NOTES.md.
 internal spec fn Book.is_lawful(self, entry: Entry) -> Bool {
   match entry {
     :loan(_) => true

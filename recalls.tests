@@ -162,6 +162,14 @@ test "nothing is added to a folder that has lost its newest entries" {
   expect journal.record_loan(loan_of("c", 1, 1)) fails Damage { number: 2, fault: :missing }
 }
 
+test "shares aren't recalled again because another writer's recall has lost its file" {
+  var journal = two_loans(), other = reopen()
+  other.recall("R1", 500)
+  other.record_loan(loan_of("c", 20, 100))
+  grants.fake_folder().remove("000000000003.json")
+  expect journal.recall("R2", 500) fails Damage { number: 3, fault: :missing }
+}
+
 test "a well-formed entry that breaks the rules is reported" {
   var journal = two_loans()
   allocations: List<Allocation> = [Allocation { loan: "a", quantity: 300 }]

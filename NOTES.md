@@ -27,5 +27,6 @@
 - A split that's committed late still goes in if the recall would be split the same way now.
 - A committed entry can't be withdrawn or amended.
 - A file that doesn't follow the entries before it is `Damage` with the fault `:unreadable`. The number is that file's, though an earlier one may be the stranger.
+- A link to nothing in an entry's place is `Damage` with the fault `:missing`.
 - Files in the folder that aren't named like entries are ignored.
 - Replay works out each split and settlement again, and refuses an entry that differs. So a change to those rules has to keep the old ones for old entries.

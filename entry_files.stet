@@ -99,20 +99,40 @@ pub fn last_number(folder: grants.Readable) -> Int {
   folder.list_names(".").filter_map(name => number_in(name)).max() else 0
 }
 
-// Returns none if the folder has no entry with that number.
-pub fn load(folder: grants.Readable, number: Int, earlier: Chain) -> (Entry, Chain)? {
-  contents = folder.read(file_name(number)) catch io.Error { reason: :missing, .. } { return none }
-  decode(number, contents, earlier)
+const nearby_entries = 16
+const farthest_entry = 1 << 30
+
+// Whether the folder has entry `number`, or a later one, which shows that it's been lost.
+//
+// Listing the folder for every call would be too slow once the history is long. So this tries each
+// of the nearby numbers, and then doubles the distance. That finds what follows a short gap, or any
+// gap that's followed by as many entries as it lost.
+pub fn reaches(folder: grants.Readable, number: Int) -> Bool {
+  proved require number <= Int.max_value() - farthest_entry
+
+  var ahead = 0
+  while ahead <= farthest_entry {
+    if folder.exists(file_name(number + ahead)) { return true }
+    ahead = if ahead < nearby_entries { ahead + 1 } else { ahead * 2 }
+  }
+
+  false
+}
+
+pub fn load(folder: grants.Readable, number: Int, earlier: Chain) -> (Entry, Chain) {
+  decode(number, read_file(folder, number), earlier)
 }
 
 // Fails unless the folder still has the file that `chain` ends with.
 pub fn check_last(folder: grants.Readable, number: Int, chain: Chain) {
-  contents = folder.read(file_name(number)) catch io.Error { reason: :missing, .. } {
-    fail Damage { number, fault: :missing }
-  }
-
-  if crc.crc32(0, contents) != chain.last_file_crc32 {
+  if crc.crc32(0, read_file(folder, number)) != chain.last_file_crc32 {
     fail unreadable(number, "it has changed since this journal was opened")
+  }
+}
+
+fn read_file(folder: grants.Readable, number: Int) -> List<u8> {
+  folder.read(file_name(number)) catch io.Error { reason: :missing, .. } {
+    fail Damage { number, fault: :missing }
   }
 }
 

@@ -86,7 +86,7 @@ test "a file that was given another entry's name is refused" {
 test "an entry is never replaced" {
   folder = grants.fake_folder()
   first = Entry.loan(loan_of("L1", 4, 250))
-  expect load(folder.readable, 1, Chain {}) is none
+  expect load(folder.readable, 1, Chain {}) fails Damage { number: 1, fault: :missing }
 
   chain = save(folder, 1, first, Chain {})
   expect save(folder, 1, :loan(loan_of("L2", 4, 250)), Chain {}) fails io.Error {

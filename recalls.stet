@@ -71,7 +71,6 @@ fn read_entries<E>(folder: grants.Readable, visit: fn(Int, Entry) fails E) -> (B
     invariant book.size() == number - 1
 
     (entry, longer) = entry_files.load(folder, number, chain)
-      else fail Damage { number, fault: :missing }
     apply_stored(edit book, number, entry)
     chain = longer
     visit(number, entry)
@@ -95,7 +94,7 @@ fn apply_stored(edit book: Book, number: Int, entry: Entry) {
 // failed after saving. The methods below do this for themselves.
 pub fn Journal.refresh(edit self) fails Damage | io.Error uses files {
   claim if succeeds {
-    last entry_files.load(_, number, _) returned none and number == @book.size() + 1
+    last entry_files.reaches(_, number) returned false and number == @book.size() + 1
   }
 
   claim if succeeds { apply_stored never failed }
@@ -108,7 +107,8 @@ pub fn Journal.refresh(edit self) fails Damage | io.Error uses files {
 
   loop {
     number = @book.size() + 1
-    (entry, longer) = entry_files.load(@folder.readable, number, @chain) else return
+    if not entry_files.reaches(@folder.readable, number) { return }
+    (entry, longer) = entry_files.load(@folder.readable, number, @chain)
     entry_files.make_durable(@folder, number)
     apply_stored(edit @book, number, entry)
     @chain = longer

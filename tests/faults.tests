@@ -66,7 +66,7 @@ test "a power cut at any point keeps what was acknowledged, and at most one entr
 
 test "a call that met a disk error can be made again, and then survives a power cut" {
   var journal = reopen()
-  calls = each(0..120)
+  calls = each(0..350)
   reopens = each(false, true)
   Fs.failing_calls = [calls]
 
@@ -77,7 +77,7 @@ test "a call that met a disk error can be made again, and then survives a power 
     }
   }
 
-  expect calls < 119 or not Fs.failing_calls.is_empty()  // So the errors cover the whole run.
+  expect calls < 349 or not Fs.failing_calls.is_empty()  // So the errors cover the whole run.
 
   Fs.failing_calls = []
   Disk.restart(0)
@@ -86,6 +86,22 @@ test "a call that met a disk error can be made again, and then survives a power 
 
 test "whatever fails, running again records each step once" {
   simulate(() => sim.with_crashes(() => take_every_step() catch _ {}))
+  take_every_step()
+  Disk.restart(Sim.below(9))
+  expect_every_step_once()
+}
+
+// The whole run is too long for a simulation to crash at every point.
+test "after a crash at any point of a step, running again records each step once" {
+  var journal = reopen()
+  step = each(0..steps)
+  for earlier in 0..step { take_step(edit journal, earlier) }
+
+  simulate(only: [:crash], () => sim.with_crashes(() => {
+    var restarted = reopen()
+    take_step(edit restarted, step)
+  }))
+
   take_every_step()
   Disk.restart(Sim.below(9))
   expect_every_step_once()

@@ -70,3 +70,24 @@ test "a refusal says why" {
   expect "{Refusal.cannot_split(200)}" == "the open loans can meet a recall of at most 200 shares"
   expect "{Refusal.exceeds_loan(50)}" == "the loan has only 50 shares open"
 }
+
+// Returns a book with `done` loans that were recalled and returned, and then `live` loans that each
+// have a recall outstanding. test/listing_cost.sh uses it too.
+fn long_history(done: Int, live: Int) -> Book {
+  var book = Book.new()
+  for n in 0..done + live {
+    book.apply(:loan(loan_of("L{n}", 1, 100)))
+    book.add_recall(recall_of("R{n}", 100))
+    if n < done {
+      book.add_return(Return { id: "T{n}", loan: "L{n}", quantity: 100 })
+    }
+  }
+
+  book
+}
+
+test "the lists have closed loans and settled recalls too" {
+  book = long_history(2, 1)
+  expect book.all_loans().map(state => state.open) == [0, 0, 100]
+  expect book.all_recalls().map(state => state.outstanding) == [0, 0, 100]
+}

@@ -83,7 +83,8 @@ pub fn Book.loan(self, id: Str) -> LoanState? {
   // A borrower never owes more than they hold, or holds more than they were lent.
   claim if result is some(state) { 0 <= state.recalled <= state.open <= state.loan.quantity }
 
-  @state_of_loan(try @loans.get(id))
+  loan = try @loans.get(id)
+  state_of_loan(loan, @balances(loan.security).first_where(balance => balance.loan == id))
 }
 
 pub fn Book.recall(self, id: Str) -> RecallState? {
@@ -99,7 +100,8 @@ pub fn Book.recall(self, id: Str) -> RecallState? {
   // A recall never waits for more than it asked for.
   claim if result is some(state) { 0 <= state.outstanding <= state.recall.quantity }
 
-  @state_of_recall(try @recalls.get(id))
+  entry = try @recalls.get(id)
+  state_of_recall(entry, @outstanding(entry.recall.security).first_where(it => it.recall == id))
 }
 
 // Returns what the return with this id settled.
@@ -114,7 +116,8 @@ pub fn Book.all_loans(self) -> List<LoanState> {
   claim result.size == @loans.size
   claim every at, id in @loans.keys() { @loan(id) == result[at] }
 
-  @loans.map((_, loan) => @state_of_loan(loan))
+  balances = @balances_by_id()
+  @loans.map((id, loan) => state_of_loan(loan, balances.get(id)))
 }
 
 // Returns every recall, outstanding or settled, with the oldest first.
@@ -122,7 +125,8 @@ pub fn Book.all_recalls(self) -> List<RecallState> {
   claim result.size == @recalls.size
   claim every at, id in @recalls.keys() { @recall(id) == result[at] }
 
-  @recalls.map((_, entry) => @state_of_recall(entry))
+  outstanding = @outstanding_by_id()
+  @recalls.map((id, entry) => state_of_recall(entry, outstanding.get(id)))
 }
 
 // The balances that the lookups report. They're 0 for an id that isn't in the book.
@@ -141,28 +145,80 @@ spec fn Book.due_to(self, id: Str) -> Int {
   due_to(id, @outstanding(entry.recall.security))
 }
 
-fn Book.state_of_loan(self, loan: Loan) -> LoanState {
-  spec loans = @balances(loan.security)
-
-  claim result.loan == loan
-  claim result.open == open_on(loan.id, loans) and result.recalled == recalled_on(loan.id, loans)
-
-  match @balances(loan.security).first_where(balance => balance.loan == loan.id) {
-    some(balance) => LoanState { loan, open: balance.open, recalled: balance.recalled }
-    none => LoanState { loan, open: 0, recalled: 0 }  // It's closed.
-  }
+// A closed loan has no balance.
+fn state_of_loan(loan: Loan, balance: Balance?) -> LoanState {
+  LoanState { loan, open: balance?.open else 0, recalled: balance?.recalled else 0 }
 }
 
-fn Book.state_of_recall(self, entry: RecallEntry) -> RecallState {
-  claim result.recall == entry.recall and result.allocations == entry.allocations
-  claim result.outstanding == due_to(entry.recall.id, @outstanding(entry.recall.security))
-
-  waiting = @outstanding(entry.recall.security).first_where(it => it.recall == entry.recall.id)
+// A settled recall isn't waiting.
+fn state_of_recall(entry: RecallEntry, waiting: Outstanding?) -> RecallState {
   RecallState {
     recall: entry.recall,
     allocations: entry.allocations,
     outstanding: waiting?.quantity else 0,
   }
+}
+
+// The lists use these two maps, so that they needn't search a security for each of its loans or
+// recalls.
+fn Book.balances_by_id(self) -> Map<Text, Balance> {
+  claim every id, loan in @loans {
+    result.get(id) == @balances(loan.security).first_where(balance => balance.loan == id)
+  }
+
+  var balances = Map<Text, Balance>()
+  for _, position in @positions {
+    invariant every id, loan in @loans {
+      balances.get(id)
+        == if _rest.has(loan.security) {
+          none
+        } else {
+          @balances(loan.security).first_where(balance => balance.loan == id)
+        }
+    }
+
+    spec before = balances
+    for at, balance in position.loans {
+      invariant every id: Text {
+        balances.get(id)
+          == (position.loans[..at].first_where(it => it.loan == id) else before.get(id))
+      }
+
+      balances[balance.loan] = balance
+    }
+  }
+
+  balances
+}
+
+fn Book.outstanding_by_id(self) -> Map<Text, Outstanding> {
+  claim every id, entry in @recalls {
+    result.get(id) == @outstanding(entry.recall.security).first_where(it => it.recall == id)
+  }
+
+  var outstanding = Map<Text, Outstanding>()
+  for _, position in @positions {
+    invariant every id, entry in @recalls {
+      outstanding.get(id)
+        == if _rest.has(entry.recall.security) {
+          none
+        } else {
+          @outstanding(entry.recall.security).first_where(it => it.recall == id)
+        }
+    }
+
+    spec before = outstanding
+    for at, waiting in position.recalls {
+      invariant every id: Text {
+        outstanding.get(id)
+          == (position.recalls[..at].first_where(it => it.recall == id) else before.get(id))
+      }
+
+      outstanding[waiting.recall] = waiting
+    }
+  }
+
+  outstanding
 }
 
 // Returns a security's open loans, with the oldest first.

@@ -62,7 +62,8 @@ spec fn left_after(loan: Balance, allocations: [Allocation]) -> Int {
   loan.open - loan.recalled - asked_of(loan.loan, allocations)
 }
 
-// Rules 1 to 4 of NOTES.md, for a split of `quantity` shares among `loans`.
+// Rules 1 to 4 of NOTES.md, for a split of `quantity` shares among `loans`. However the allocations
+// are listed, only the newest loan that gives any shares may give an odd lot.
 pub spec fn is_lawful(
   allocations: [Allocation],
   loans: [Balance],
@@ -78,7 +79,8 @@ pub spec fn is_lawful(
     and every newer in 0..loans.size {
       every older in 0..newer {
         asked_of(loans[newer].loan, allocations) == 0
-          or left_after(loans[older], allocations) < lot_size
+          or (left_after(loans[older], allocations) < lot_size
+            and asked_of(loans[older].loan, allocations) % lot_size == 0)
       }
     }
 }

@@ -240,6 +240,7 @@ internal fn Book.allocations_for(self, recall: Recall) -> List<Allocation> fails
     == (not @recalls.has(recall.id) and can_meet(loans, recall.quantity, recall.lot_size))
   claim if succeeds { is_lawful(result, loans, recall.quantity, recall.lot_size) }
   claim if fails :cannot_split(most) { is_most(most, loans, recall.lot_size) }
+  claim (fails :duplicate_id(_)) == @recalls.has(recall.id)
 
   if @recalls.has(recall.id) { fail :duplicate_id(recall.id) }
   allocate(
@@ -254,6 +255,7 @@ internal fn Book.allocations_for(self, recall: Recall) -> List<Allocation> fails
 internal fn Book.settlements_for(self, returned: Return) -> List<Settlement> fails Refusal {
   claim succeeds == @can_take_back(returned)
   claim if succeeds { @is_lawful_return(returned, result) }
+  claim (fails :duplicate_id(_)) == @returns.has(returned.id)
 
   if @returns.has(returned.id) { fail :duplicate_id(returned.id) }
   loan = @loans.get(returned.loan) else fail :unknown_loan(returned.loan)
@@ -266,6 +268,7 @@ internal fn Book.settlements_for(self, returned: Return) -> List<Settlement> fai
 internal fn Book.check(self, entry: Entry) fails Refusal {
   claim if succeeds { @is_lawful(entry) }
   claim succeeds == @accepts(entry)
+  claim (fails :duplicate_id(_)) == @has_id_of(entry)
 
   match entry {
     :loan(loan) => if @loans.has(loan.id) { fail :duplicate_id(loan.id) }
@@ -282,6 +285,14 @@ internal spec fn Book.accepts(self, entry: Entry) -> Bool {
     :recall(split) => @allocations_for(split.recall) returns parts and parts == split.allocations
     :returned(receipt) =>
       @settlements_for(receipt.returned) returns parts and parts == receipt.settlements
+  }
+}
+
+internal spec fn Book.has_id_of(self, entry: Entry) -> Bool {
+  match entry {
+    :loan(loan) => @loans.has(loan.id)
+    :recall(split) => @recalls.has(split.recall.id)
+    :returned(receipt) => @returns.has(receipt.returned.id)
   }
 }
 

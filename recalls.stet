@@ -123,7 +123,7 @@ pub fn Journal.record_loan(edit self, loan: Loan) fails Refusal | Damage | io.Er
     @book.loan(loan.id) == LoanState { loan, open: loan.quantity, recalled: 0 }
   }
 
-  claim if fails Refusal(_) { @book.loan(loan.id) is not none }
+  claim if fails Refusal(why) { why is :duplicate_id(_) and @book.loan(loan.id) is not none }
   claim if fails Refusal(_) or fails Damage(_) { entry_files.save never called }
 
   @refresh()
@@ -146,6 +146,10 @@ pub fn Journal.split(edit self, recall: Recall) -> Split fails Refusal | Damage 
   claim if fails Refusal(_) {
     @book.recall(recall.id) is not none
       or not can_meet(@book.balances(recall.security), recall.quantity, recall.lot_size)
+  }
+
+  claim if fails Refusal(why) {
+    (why is :duplicate_id(_)) == (@book.recall(recall.id) is not none)
   }
 
   claim if fails Refusal(:cannot_split(most)) {
@@ -176,6 +180,10 @@ pub fn Journal.commit(edit self, take split: Split) fails Refusal | Damage | io.
   }
 
   claim if fails Refusal(_) { not @book.accepts(:recall(entry)) }
+  claim if fails Refusal(why) {
+    (why is :duplicate_id(_)) == (@book.recall(entry.recall.id) is not none)
+  }
+
   claim if fails Refusal(_) or fails Damage(_) { entry_files.save never called }
 
   Split { recall, allocations } = take split
@@ -197,6 +205,10 @@ pub fn Journal.record_return(edit self, returned: Return) -> List<Settlement>
 
   claim if succeeds { @book.settlements(returned.id) == result }
   claim if fails Refusal(_) { not @book.can_take_back(returned) }
+  claim if fails Refusal(why) {
+    (why is :duplicate_id(_)) == (@book.settlements(returned.id) is not none)
+  }
+
   claim if fails Refusal(_) or fails Damage(_) { entry_files.save never called }
 
   @refresh()
@@ -222,6 +234,7 @@ fn Journal.add(edit self, entry: Entry) {
   claim if succeeds { @has_recorded(entry) and @book.follows(old @book, entry) }
   claim if fails Refusal(_) { entry_files.save never called }
   claim (fails Refusal(_)) == not (old @book).accepts(entry)
+  claim (fails Refusal(:duplicate_id(_))) == (old @book).has_id_of(entry)
   claim if fails { identical(@book, old @book) }
 
   @book.check(entry)

@@ -47,6 +47,10 @@ pub unique type Split {
 // Rebuilds the state from the journal in `folder`. An empty folder is a new journal, but a missing
 // one is an error, so that a mistyped path doesn't pass for a lender with no loans.
 pub fn Journal.open(take folder: grants.Writable) -> Journal fails Damage | io.Error uses files {
+  claim if succeeds {
+    any entry_files.last_number(_) returned count { result.book.size() == count }
+  }
+
   (book, chain) = read_entries(folder.readable, (_, _) => {})
   if book.size() > 0 { entry_files.make_durable(folder, book.size()) }
   Journal { folder, chain, book }
@@ -56,6 +60,10 @@ pub fn Journal.open(take folder: grants.Writable) -> Journal fails Damage | io.E
 // the rules, and then passed to `visit` with its number, which counts from 1.
 pub fn replay<E>(folder: grants.Readable, visit: fn(Int, Entry) fails E) -> Book
     fails E | Damage | io.Error uses files.read {
+  claim if succeeds {
+    any entry_files.last_number(_) returned count { result.size() == count }
+  }
+
   read_entries(folder, visit).0
 }
 

@@ -5,6 +5,8 @@
 2. **Whose recall does a return settle?** We take "never settles a newer recall while an older one is outstanding" to cover the whole security. So shares from a borrower who was named only in a newer recall settle the older one. That borrower owes less, and the late borrower still owes in full. The other reading, a queue for each loan, would let a newer recall be settled first.
 3. **May an older loan be moved to the end, to take the odd lot?** We say no. With lots of 100, an older loan of 150 and a newer one of 100, a recall of 250 is refused, and the refusal says that 200 is the most.
 4. **Do shares that nobody recalled settle a recall?** We say no. They reduce their loan, and the recall waits for the borrowers who were asked.
+5. **Must the loss of the newest files be noticed?** We say no, since the folder has no record of its length. The journal then opens as it was before them, and their shares can be recalled again. An open writer can also miss a long gap near the end, as README.md says. To catch both, the lending system could keep `book.size()` outside the folder, and the journal could refuse to be shorter.
+6. **Should a repeated id with other contents be told apart from a retry?** We say no, and both are `:duplicate_id`. So if two desks each pick the id R7, and the loser of the race tries again, it may take the other's recall for its own.
 
 ## Rules that must always hold
 1. A recall's allocations add up to exactly its quantity, or the recall is refused.
@@ -28,5 +30,5 @@
 - A committed entry can't be withdrawn or amended.
 - A file that doesn't follow the entries before it is `Damage` with the fault `:unreadable`. The number is that file's, though an earlier one may be the stranger.
 - A link to nothing in an entry's place is `Damage` with the fault `:missing`.
-- Files in the folder that aren't named like entries are ignored.
+- Files in the folder that aren't named like entries are ignored. A name of 12 or more digits, such as 202701071200.json, is taken for an entry, so opening reports the entries before it as missing.
 - Replay works out each split and settlement again, and refuses an entry that differs. So a change to those rules has to keep the old ones for old entries.

@@ -1,12 +1,8 @@
 # Notes
 
 ## Open questions about the spec
-1. **What does "in order of loan age" mean for the shares?** We take it that the oldest loan gives all the whole lots it can, then the next oldest, and so on. The recall isn't spread pro rata.
-2. **Whose recall does a return settle?** We take "never settles a newer recall while an older one is outstanding" to cover the whole security. So shares from a borrower who was named only in a newer recall settle the older one. That borrower owes less, and the late borrower still owes in full. The other reading, a queue for each loan, would let a newer recall be settled first.
-3. **May an older loan be moved to the end, to take the odd lot?** We say no. With lots of 100, an older loan of 150 and a newer one of 100, a recall of 250 is refused, and the refusal says that 200 is the most.
-4. **Do shares that nobody recalled settle a recall?** We say no. They reduce their loan, and the recall waits for the borrowers who were asked.
-5. **Must the loss of the newest files be noticed?** We say no, since the folder has no record of its length. The journal then opens as it was before them, and their shares can be recalled again. An open writer can also miss a long gap near the end, as README.md says. To catch both, the lending system could keep `book.size()` outside the folder, and the journal could refuse to be shorter.
-6. **Should a repeated id with other contents be told apart from a retry?** We say no, and both are `:duplicate_id`. So if two desks each pick the id R7, and the loser of the race tries again, it may take the other's recall for its own.
+1. **Must the loss of the newest files be noticed?** We say no, since the folder has no record of its length. The journal then opens as it was before them, and their shares can be recalled again. An open writer can also miss a long gap near the end, as README.md says. To catch both, the lending system could keep `book.size()` outside the folder, and the journal could refuse to be shorter.
+2. **Should a repeated id with other contents be told apart from a retry?** We say no, and both are `:duplicate_id`. So if two desks each pick the id R7, and the loser of the race tries again, it may take the other's recall for its own.
 
 ## Rules that must always hold
 1. A recall's allocations add up to exactly its quantity, or the recall is refused.
@@ -20,6 +16,10 @@
 9. A return's settlements add up to exactly the recalled shares that came back.
 
 ## Other rules
+- The oldest loan gives all the whole lots it can, then the next oldest, and so on. A recall isn't spread pro rata.
+- Each security has one queue of recalls. So shares from a borrower who was named only in a newer recall settle the older one. That borrower owes less, and the late borrower still owes in full.
+- No older loan moves to the end to take the odd lot. With lots of 100, an older loan of 150 and a newer one of 100, a recall of 250 is refused, and the refusal says that 200 is the most.
+- Shares that nobody recalled settle nothing. They reduce their loan, and the recall waits for the borrowers who were asked.
 - Loans that were opened on the same date are recalled in the order they were recorded.
 - A loan that has less than a lot to give is passed over, unless it can finish the recall.
 - A recall's age is its place in the journal.

@@ -129,6 +129,8 @@ pub fn Book.all_recalls(self) -> List<RecallState> {
   @recalls.map((id, entry) => state_of_recall(entry, outstanding.get(id)))
 }
 
+internal spec fn Book.returned(self, id: Str) -> Return? { @returns.get(id)?.returned }
+
 // The balances that the lookups report. They're 0 for an id that isn't in the book.
 spec fn Book.open_on(self, id: Str) -> Int {
   loan = @loans.get(id) else return 0

@@ -131,7 +131,8 @@ pub fn Journal.record_loan(edit self, loan: Loan) fails Refusal | Damage | io.Er
     @book.loan(loan.id) == LoanState { loan, open: loan.quantity, recalled: 0 }
   }
 
-  claim if fails Refusal(why) { why is :duplicate_id(_) and @book.loan(loan.id) is not none }
+  claim if fails Refusal(_) { @book.loan(loan.id) is not none }
+  claim if fails Refusal(why) { is_true_of_id(why, loan.id, loan, @book.loan(loan.id)?.loan) }
   claim if fails Refusal(_) or fails Damage(_) { entry_files.save never called }
 
   @refresh()
@@ -157,7 +158,7 @@ pub fn Journal.split(edit self, recall: Recall) -> Split fails Refusal | Damage 
   }
 
   claim if fails Refusal(why) {
-    (why is :duplicate_id(_)) == (@book.recall(recall.id) is not none)
+    is_true_of_id(why, recall.id, recall, @book.recall(recall.id)?.recall)
   }
 
   claim if fails Refusal(:cannot_split(most)) {
@@ -189,7 +190,7 @@ pub fn Journal.commit(edit self, take split: Split) fails Refusal | Damage | io.
 
   claim if fails Refusal(_) { not @book.accepts(:recall(entry)) }
   claim if fails Refusal(why) {
-    (why is :duplicate_id(_)) == (@book.recall(entry.recall.id) is not none)
+    is_true_of_id(why, entry.recall.id, entry.recall, @book.recall(entry.recall.id)?.recall)
   }
 
   claim if fails Refusal(_) or fails Damage(_) { entry_files.save never called }
@@ -214,7 +215,7 @@ pub fn Journal.record_return(edit self, returned: Return) -> List<Settlement>
   claim if succeeds { @book.settlements(returned.id) == result }
   claim if fails Refusal(_) { not @book.can_take_back(returned) }
   claim if fails Refusal(why) {
-    (why is :duplicate_id(_)) == (@book.settlements(returned.id) is not none)
+    is_true_of_id(why, returned.id, returned, @book.returned(returned.id))
   }
 
   claim if fails Refusal(_) or fails Damage(_) { entry_files.save never called }
@@ -223,6 +224,15 @@ pub fn Journal.record_return(edit self, returned: Return) -> List<Settlement>
   settlements = @book.settlements_for(returned)
   @add(:returned(ReturnEntry { returned, settlements }))
   settlements
+}
+
+// Whether a refusal tells the caller the truth about the id of what it `sent`. `recorded` is what
+// the book has under that id.
+spec fn is_true_of_id<T: Exact>(why: Refusal, id: Str, sent: T, recorded: T?) -> Bool {
+  match why {
+    :duplicate_id(named) => named == id and identical(recorded, sent)
+    else => not identical(recorded, sent)
+  }
 }
 
 // Whether this call saved `entry`, which was lawful for the book as it then stood, and is the last

@@ -2,7 +2,6 @@
 
 ## Open questions about the spec
 1. **Must the loss of the newest files be noticed?** We say no, since the folder has no record of its length. The journal then opens as it was before them, and their shares can be recalled again. An open writer can also miss a long gap near the end, as README.md says. To catch both, the lending system could keep `book.size()` outside the folder, and the journal could refuse to be shorter.
-2. **Should a repeated id with other contents be told apart from a retry?** We say no, and both are `:duplicate_id`. So if two desks each pick the id R7, and the loser of the race tries again, it may take the other's recall for its own.
 
 ## Rules that must always hold
 1. A recall's allocations add up to exactly its quantity, or the recall is refused.
@@ -14,6 +13,7 @@
 7. Reopening the folder gives back everything that was acknowledged, once each, and nothing that was refused or cancelled.
 8. A loan is open for exactly its own quantity, less what has been returned on it.
 9. A return's settlements add up to exactly the recalled shares that came back.
+10. `:duplicate_id` is given exactly when what was sent is already recorded, and `:id_clash` exactly when something else has its id. Neither records anything.
 
 ## Other rules
 - The oldest loan gives all the whole lots it can, then the next oldest, and so on. A recall isn't spread pro rata.
@@ -29,6 +29,7 @@
 - A split that's committed late still goes in if the recall would be split the same way now.
 - A committed entry can't be withdrawn or amended.
 - A file that doesn't follow the entries before it is `Damage` with the fault `:unreadable`. The number is that file's, though an earlier one may be the stranger.
+- A stored entry that repeats an id is `Damage` with the fault `:against_rules`, whether or not its other fields are the same.
 - A link to nothing in an entry's place is `Damage` with the fault `:missing`.
 - Files in the folder that aren't named like entries are ignored. A name of 12 or more digits, such as 202701071200.json, is taken for an entry, so opening reports the entries before it as missing.
 - Replay works out each split and settlement again, and refuses an entry that differs. So a change to those rules has to keep the old ones for old entries.

@@ -9,7 +9,8 @@ import ./splitting {
 
 // Why the rules don't allow something. A refusal changes nothing.
 pub type Refusal =
-  | duplicate_id(Text)
+  | duplicate_id(Text)  // This very loan, recall or return is already recorded.
+  | id_clash(Text)      // Another one has its id.
   | unknown_loan(Text)
   | cannot_split(most: Int)  // A recall for `most` shares, or for fewer, could be met.
   | exceeds_loan(open: Int)
@@ -19,11 +20,27 @@ Refusal is Shown {
   fn text(self) -> Text {
     match self {
       :duplicate_id(id) => "{id} is already in the journal"
+      :id_clash(id) => "the id {id} belongs to something else in the journal"
       :unknown_loan(id) => "there's no loan {id} in the journal"
       :cannot_split(most) => "the open loans can meet a recall of at most {most} shares"
       :exceeds_loan(open) => "the loan has only {open} shares open"
       :stale => "the shares aren't divided as the balances now call for"
     }
+  }
+}
+
+// Refuses what was `sent`, since the book has `recorded` under its id.
+fn id_taken<T: Equal>(id: Str, sent: T, recorded: T) -> Refusal {
+  if sent == recorded { :duplicate_id(id) } else { :id_clash(id) }
+}
+
+// Whether a refusal tells the caller the truth about the id of what it `sent`. `recorded` is what
+// the book has under that id.
+internal spec fn is_true_of_id<T: Exact>(why: Refusal, id: Str, sent: T, recorded: T?) -> Bool {
+  match why {
+    :duplicate_id(named) => named == id and identical(recorded, sent)
+    :id_clash(named) => named == id and recorded is some(other) and not identical(other, sent)
+    else => recorded is none
   }
 }
 
@@ -242,9 +259,11 @@ internal fn Book.allocations_for(self, recall: Recall) -> List<Allocation> fails
     == (not @recalls.has(recall.id) and can_meet(loans, recall.quantity, recall.lot_size))
   claim if succeeds { is_lawful(result, loans, recall.quantity, recall.lot_size) }
   claim if fails :cannot_split(most) { is_most(most, loans, recall.lot_size) }
-  claim (fails :duplicate_id(_)) == @recalls.has(recall.id)
+  claim if fails Refusal(why) {
+    is_true_of_id(why, recall.id, recall, @recalls.get(recall.id)?.recall)
+  }
 
-  if @recalls.has(recall.id) { fail :duplicate_id(recall.id) }
+  if @recalls.get(recall.id) is some(entry) { fail id_taken(recall.id, recall, entry.recall) }
   allocate(
     @balances(recall.security),
     recall.quantity,
@@ -257,9 +276,14 @@ internal fn Book.allocations_for(self, recall: Recall) -> List<Allocation> fails
 internal fn Book.settlements_for(self, returned: Return) -> List<Settlement> fails Refusal {
   claim succeeds == @can_take_back(returned)
   claim if succeeds { @is_lawful_return(returned, result) }
-  claim (fails :duplicate_id(_)) == @returns.has(returned.id)
+  claim if fails Refusal(why) {
+    is_true_of_id(why, returned.id, returned, @returned(returned.id))
+  }
 
-  if @returns.has(returned.id) { fail :duplicate_id(returned.id) }
+  if @returns.get(returned.id) is some(entry) {
+    fail id_taken(returned.id, returned, entry.returned)
+  }
+
   loan = @loans.get(returned.loan) else fail :unknown_loan(returned.loan)
   @positions[loan.security].settlements_for(returned) catch Excess(excess) {
     fail :exceeds_loan(excess.open)
@@ -270,10 +294,12 @@ internal fn Book.settlements_for(self, returned: Return) -> List<Settlement> fai
 internal fn Book.check(self, entry: Entry) fails Refusal {
   claim if succeeds { @is_lawful(entry) }
   claim succeeds == @accepts(entry)
-  claim (fails :duplicate_id(_)) == @has_id_of(entry)
+  claim if fails Refusal(why) { @is_true_of_id_in(why, entry) }
 
   match entry {
-    :loan(loan) => if @loans.has(loan.id) { fail :duplicate_id(loan.id) }
+    :loan(loan) => if @loans.get(loan.id) is some(recorded) {
+      fail id_taken(loan.id, loan, recorded)
+    }
     :recall(split) => if split.allocations != @allocations_for(split.recall) { fail :stale }
     :returned(receipt) => if receipt.settlements != @settlements_for(receipt.returned) {
       fail :stale
@@ -290,11 +316,13 @@ internal spec fn Book.accepts(self, entry: Entry) -> Bool {
   }
 }
 
-internal spec fn Book.has_id_of(self, entry: Entry) -> Bool {
+internal spec fn Book.is_true_of_id_in(self, why: Refusal, entry: Entry) -> Bool {
   match entry {
-    :loan(loan) => @loans.has(loan.id)
-    :recall(split) => @recalls.has(split.recall.id)
-    :returned(receipt) => @returns.has(receipt.returned.id)
+    :loan(loan) => is_true_of_id(why, loan.id, loan, @loans.get(loan.id))
+    :recall(RecallEntry { recall, .. }) =>
+      is_true_of_id(why, recall.id, recall, @recalls.get(recall.id)?.recall)
+    :returned(ReturnEntry { returned, .. }) =>
+      is_true_of_id(why, returned.id, returned, @returned(returned.id))
   }
 }
 

@@ -41,7 +41,10 @@ test "a closed loan and a settled recall can still be looked up, and their ids s
     and parts == [Settlement { recall: "R1", quantity: 100 }]
   expect book.loan("b") is none and book.recall("R2") is none and book.settlements("T2") is none
 
-  expect book.apply(:loan(loan_of("a", 1, 100, "ZINC"))) fails :duplicate_id("a")
+  expect book.apply(:loan(loan_of("a", 1, 100, "ZINC"))) fails :id_clash("a")
+  expect book.add_recall(recall_of("R1", 200)) fails :id_clash("R1")
+  expect book.add_return(Return { ..returned, quantity: 1 }) fails :id_clash("T1")
+  expect book.apply(:loan(loan)) fails :duplicate_id("a")
   expect book.add_recall(recall) fails :duplicate_id("R1")
   expect book.add_return(returned) fails :duplicate_id("T1")
 }
@@ -66,6 +69,7 @@ test "an entry that divides its shares another way is refused" {
 
 test "a refusal says why" {
   expect "{Refusal.duplicate_id("L1")}" == "L1 is already in the journal"
+  expect "{Refusal.id_clash("L1")}" == "the id L1 belongs to something else in the journal"
   expect "{Refusal.unknown_loan("L2")}" == "there's no loan L2 in the journal"
   expect "{Refusal.cannot_split(200)}" == "the open loans can meet a recall of at most 200 shares"
   expect "{Refusal.exceeds_loan(50)}" == "the loan has only 50 shares open"

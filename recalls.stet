@@ -2,8 +2,8 @@
 // recalls and returns in a folder that the caller hands over.
 //
 // A call that fails with a Refusal or Damage has recorded nothing. One that fails with an io.Error
-// may have, so make it again with the same id: `:duplicate_id` then says that it had. When writers
-// race, the loser's io.Error has the reason `:busy`.
+// may have, so make the same call again: `:duplicate_id` then says that it had, and `:id_clash`
+// that something else has the id. When writers race, the loser's io.Error has the reason `:busy`.
 
 pub module
 
@@ -11,7 +11,7 @@ must only panic explicitly
 
 import grants
 import io
-import ./book as books
+import ./book as books { is_true_of_id }
 import ./entries
 import ./entry_files { Chain }
 import ./splitting { can_meet, is_lawful, is_most }
@@ -144,6 +144,7 @@ pub fn Journal.split(edit self, recall: Recall) -> Split fails Refusal | Damage 
     uses files {
   claim if succeeds {
     result.recall == recall
+      and @book.recall(recall.id) is none
       and is_lawful(
         result.allocations,
         @book.balances(recall.security),
@@ -226,15 +227,6 @@ pub fn Journal.record_return(edit self, returned: Return) -> List<Settlement>
   settlements
 }
 
-// Whether a refusal tells the caller the truth about the id of what it `sent`. `recorded` is what
-// the book has under that id.
-spec fn is_true_of_id<T: Exact>(why: Refusal, id: Str, sent: T, recorded: T?) -> Bool {
-  match why {
-    :duplicate_id(named) => named == id and identical(recorded, sent)
-    else => not identical(recorded, sent)
-  }
-}
-
 // Whether this call saved `entry`, which was lawful for the book as it then stood, and is the last
 // change to the book.
 spec fn Journal.has_recorded(self, entry: Entry) -> Bool {
@@ -252,7 +244,7 @@ fn Journal.add(edit self, entry: Entry) {
   claim if succeeds { @has_recorded(entry) and @book.follows(old @book, entry) }
   claim if fails Refusal(_) { entry_files.save never called }
   claim (fails Refusal(_)) == not (old @book).accepts(entry)
-  claim (fails Refusal(:duplicate_id(_))) == (old @book).has_id_of(entry)
+  claim if fails Refusal(why) { (old @book).is_true_of_id_in(why, entry) }
   claim if fails { identical(@book, old @book) }
 
   @book.check(entry)

@@ -110,7 +110,7 @@ test "a split is stale once another writer has recorded an older loan" {
 
 test "a split is refused once another writer has taken its id" {
   var journal = two_loans()
-  expect commit_late(edit journal, (edit other) => other.recall("R1", 1)) fails :duplicate_id("R1")
+  expect commit_late(edit journal, (edit other) => other.recall("R1", 1)) fails :id_clash("R1")
   expect journal.owed() == [("b", 0), ("a", 1)] and reopen().book == journal.book
 }
 
@@ -127,7 +127,7 @@ test "a split is refused once another writer has recorded the return of its shar
 test "loans and returns are judged by what another writer added" {
   var journal = two_loans(), other = reopen()
   other.record_loan(loan_of("c", 20, 100))
-  expect journal.record_loan(loan_of("c", 21, 5)) fails :duplicate_id("c")
+  expect journal.record_loan(loan_of("c", 21, 5)) fails :id_clash("c")
 
   other.recall("R1", 200)
   expect journal.record_return(Return { id: "T1", loan: "a", quantity: 50 })
@@ -182,4 +182,13 @@ test "a well-formed entry that breaks the rules is reported" {
 
   expect reopen() fails Damage { number: 3, fault: :against_rules(:stale) }
   expect journal.refresh() fails Damage { number: 3, fault: :against_rules(:stale) }
+}
+
+test "a stored entry that repeats an id is damage" {
+  var journal = two_loans()
+  (quantity, refusal) = each((250, Refusal.duplicate_id("a")), (251, Refusal.id_clash("a")))
+  _ = entry_files.save(grants.fake_folder(), 3, :loan(loan_of("a", 4, quantity)), journal.chain)
+
+  expect reopen() fails Damage { number: 3, fault } and fault == :against_rules(refusal)
+  expect journal.refresh() fails Damage { number: 3, fault } and fault == :against_rules(refusal)
 }

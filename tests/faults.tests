@@ -108,10 +108,10 @@ test "after a crash at any point of a step, running again records each step once
 }
 
 // Returns false if the loans have too few shares left.
-fn recall_until_decided(id: Str) -> Bool {
+fn recall_until_decided(id: Str, quantity: Quantity = 200) -> Bool {
   var journal = reopen()
   loop {
-    commit_recall(edit journal, id, 200) catch failure {
+    commit_recall(edit journal, id, quantity) catch failure {
       match failure {
         io.Error { reason: :busy, .. } | Refusal(:stale) => {
           _ = Timer.sleep(1ms)
@@ -140,4 +140,22 @@ test "writers that race for the same shares never get more than there are" {
   }
 
   expect book.all_loans().map(state => state.recalled) == [200, 200]
+}
+
+test "of writers that race for one id, only those whose recall was recorded are told so" {
+  var journal = reopen()
+  for step in 0..2 { take_step(edit journal, step) }
+
+  quantities: List<Quantity> = [100, 200, 100]
+  outcomes = simulate(only: [], () => tasks.map_index(3, writer => {
+    recall_until_decided("R7", quantities[writer]) catch Refusal(why) {
+      expect why is :duplicate_id("R7") | :id_clash("R7")
+      why is :duplicate_id(_)
+    }
+  }))
+
+  book = reopen().book
+  expect book.size() == 3
+  expect outcomes
+    == quantities.map(quantity => book.recall("R7")?.recall == recall_of("R7", quantity))
 }

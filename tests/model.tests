@@ -4,7 +4,7 @@
 
 import grants
 import random
-import recalls { Book, Journal, Loan, LoanState, Recall, Return }
+import recalls { Book, Journal, Loan, LoanState, Recall, Refusal, Return }
 import system { FakeDisk }
 import time { Date }
 
@@ -13,11 +13,15 @@ with Fs, Disk, FileInfo, FileControl = FakeDisk.new()
 // Each share on loan is an item of `shares`, which says whether it has been recalled.
 data ModelLoan { loan: Loan, shares: List<Bool> }
 
+// What a caller sends, in the journal's own quantities.
+type Request = loan(Loan) | recall(Recall) | returned(Return)
+
 // `waiting` has a security and a recall's id for each share that's due, with the oldest first.
 data Model {
   loans: List<ModelLoan> = [],
   recalls: List<Text> = [],
   waiting: List<(Text, Text)> = [],
+  recorded: List<Request> = [],
 }
 
 // Returns the loan that gives each share, or none if the recall has to be refused.
@@ -69,6 +73,7 @@ type Security = acme | zinc
 type Few = Int where 1 <= it <= 12
 type Day = Int where 1 <= it <= 3
 type LotSize = Int where 1 <= it <= 4
+type Field = Int where 0 <= it <= 5
 type Scale = Int where 1 <= it <= 1_000_000_000_000
 
 type Step =
@@ -76,11 +81,14 @@ type Step =
   | recall(Security, Few, LotSize)
   | recall_and_cancel(Security, Few, LotSize)
   | give_back(u8, Few)
+  | send_again(u8, Field)
   | reopen
   | change_writer
 
 fn lend(edit journal: Journal, edit model: Model, scale: Scale, loan: Loan) {
-  journal.record_loan(Loan { ..loan, quantity: loan.quantity * scale })
+  scaled = Loan { ..loan, quantity: loan.quantity * scale }
+  journal.record_loan(scaled)
+  model.recorded.push(:loan(scaled))
   model.loans.push(ModelLoan { loan, shares: List.filled(loan.quantity, false) })
 }
 
@@ -112,6 +120,7 @@ fn try_recall(
   if commits {
     journal.commit(take split)
     model.commit(recall, givers)
+    model.recorded.push(:recall(scaled))
     expect journal.book.recall(recall.id)?.recall == scaled
   } else {
     split.cancel()
@@ -131,9 +140,43 @@ fn try_return(edit journal: Journal, edit model: Model, scale: Scale, returned: 
   expect expected
     == settlements.flat_map(part => List.filled(unscaled(part.quantity, scale), part.recall))
   expect journal.book.settlements(returned.id) == settlements
+  model.recorded.push(:returned(scaled))
+}
+
+// Changes one field other than the id, or none if the request doesn't have that many.
+fn Request.with_change(self, field: Field) -> Request {
+  match (self, field) {
+    (:loan(loan), 0) => :loan(Loan { ..loan, security: "other" })
+    (:loan(loan), 1) => :loan(Loan { ..loan, borrower: "other" })
+    (:loan(loan), 2) => :loan(Loan { ..loan, opened: Date { year: 2026, month: 1, day: 1 } })
+    (:loan(loan), 3) => :loan(Loan { ..loan, quantity: loan.quantity + 1 })
+    (:recall(recall), 0) => :recall(Recall { ..recall, security: "other" })
+    (:recall(recall), 1) => :recall(Recall { ..recall, quantity: recall.quantity + 1 })
+    (:recall(recall), 2) => :recall(Recall { ..recall, lot_size: recall.lot_size + 1 })
+    (:returned(returned), 0) => :returned(Return { ..returned, loan: "other" })
+    (:returned(returned), 1) => :returned(Return { ..returned, quantity: returned.quantity + 1 })
+    else => self
+  }
+}
+
+// Sends a request whose id is taken.
+fn send_again(edit journal: Journal, model: Model, request: Request) {
+  {
+    match request {
+      :loan(loan) => journal.record_loan(loan)
+      :recall(recall) => journal.split(recall).cancel()
+      :returned(returned) => _ = journal.record_return(returned)
+    }
+  } catch Refusal(why) {
+    expect if model.recorded.has(request) { why is :duplicate_id(_) } else { why is :id_clash(_) }
+    return
+  }
+
+  panic("a taken id was accepted")
 }
 
 fn expect_same_state(book: Book, model: Model, scale: Scale) {
+  expect book.size() == model.recorded.size
   expect book.all_loans() == model.loans.map(held => LoanState {
     loan: Loan { ..held.loan, quantity: held.loan.quantity * scale },
     open: held.shares.size * scale,
@@ -163,6 +206,10 @@ fn compare(steps: [Step], scale: Scale) {
       :recall(security, quantity, lot_size) | :recall_and_cancel(security, quantity, lot_size) => {
         recall = Recall { id, security: security.name, quantity, lot_size }
         try_recall(edit journal, edit model, scale, recall, step is :recall(..))
+      }
+      :send_again(choice, field) => if not model.recorded.is_empty() {
+        request = model.recorded[Int(choice) % model.recorded.size]
+        send_again(edit journal, model, request.with_change(field))
       }
       :give_back(choice, quantity) => if not model.loans.is_empty() {
         loan = model.loans[Int(choice) % model.loans.size].loan.id
@@ -197,6 +244,8 @@ test "the journal agrees with the model over a long history" {
       12 => :change_writer
       else => :give_back(u8(rng.below(256)), 1 + rng.below(6))
     })
+
+    if rng.below(4) == 0 { steps.push(:send_again(u8(rng.below(256)), rng.below(6))) }
   }
 
   compare(steps, each(1, 2_500, 1_000_000_000_000))

@@ -1,6 +1,7 @@
 // The state that a journal's entries add up to. New entries and replayed ones take the same path.
 
 import ./entries { Allocation, Entry, Loan, Recall, RecallEntry, Return, ReturnEntry, Settlement }
+import ./marks { Mark, empty_mark }
 import ./position { Excess, Position }
 import ./settling { Outstanding, due_to, given_to, is_oldest_first, spares_newer }
 import ./splitting {
@@ -56,7 +57,10 @@ pub type Book {
   loans: Map<Text, Loan> = Map(),
   recalls: Map<Text, RecallEntry> = Map(),
   returns: Map<Text, ReturnEntry> = Map(),
+  marks: List<Mark> = [empty_mark],  // The book has had each of these in turn.
 }
+  claim @marks.first() == empty_mark
+  claim every at, mark in @marks { mark.size == at }
   claim every id, loan in @loans { loan.id == id and @positions.has(loan.security) }
   claim every id, entry in @recalls { entry.recall.id == id }
   claim every _, position in @positions {
@@ -84,8 +88,15 @@ pub type Book {
 
 internal fn Book.new() -> Book { Book {} }
 
-// Returns how many entries have been applied. Each has an id of its own in one of the maps.
-pub fn Book.size(self) -> Int { @loans.size + @recalls.size + @returns.size }
+// Returns how many entries have been applied.
+pub fn Book.size(self) -> Int { @marks.size - 1 }
+
+// Returns the mark that stands for exactly those entries.
+pub fn Book.mark(self) -> Mark {
+  claim result.size == @size()
+
+  @marks[@size()]
+}
 
 pub fn Book.loan(self, id: Str) -> LoanState? {
   claim if @loans.get(id) is some(loan) {
@@ -415,6 +426,9 @@ internal fn Book.apply(edit self, entry: Entry) fails Refusal {
   claim if succeeds { (old self).is_lawful(entry) } else { identical(self, old self) }
   claim if succeeds { @size() == (old self).size() + 1 }
   claim if succeeds { @follows(old self, entry) }
+  claim if succeeds {
+    @marks == old @marks + [(old self).mark().followed_by(entry)]
+  }
 
   // What an entry asks of a loan is marked as recalled, so no later recall can ask for it again.
   claim if succeeds and entry is :recall(RecallEntry { recall, allocations }) {
@@ -436,12 +450,13 @@ internal fn Book.apply(edit self, entry: Entry) fails Refusal {
     :recall(split) => @apply_recall(split)
     :returned(receipt) => @apply_return(receipt)
   }
+
+  @marks.push(@mark().followed_by(entry))
 }
 
 fn Book.apply_loan(edit self, loan: Loan) {
   proved require not @loans.has(loan.id)
 
-  claim @size() == (old self).size() + 1
   claim @follows_loan(old self, loan)
 
   @positions.get_or_insert(loan.security, Position.new()).add_loan(loan)
@@ -453,7 +468,6 @@ fn Book.apply_recall(edit self, split: RecallEntry) {
 
   proved require @allocations_for(recall) returns allocations and allocations == split.allocations
 
-  claim @size() == (old self).size() + 1
   claim @follows_recall(old self, split)
   claim every at, loan in (old self).balances(recall.security) {
     @balances(recall.security).get(at)
@@ -471,7 +485,6 @@ fn Book.apply_return(edit self, receipt: ReturnEntry) {
   proved require @settlements_for(receipt.returned) returns settlements
     and settlements == receipt.settlements
 
-  claim @size() == (old self).size() + 1
   claim @follows_return(old self, receipt)
   claim every security: Text {
     spares_newer((old self).outstanding(security), @outstanding(security))

@@ -14,6 +14,7 @@ import io
 import ./book as books { is_true_of_id }
 import ./entries
 import ./entry_files { Chain }
+import ./marks
 import ./splitting { can_meet, is_lawful, is_most }
 
 pub type Quantity = entries.Quantity
@@ -29,6 +30,9 @@ pub type ReturnEntry = entries.ReturnEntry
 pub type Book = books.Book
 pub type LoanState = books.LoanState
 pub type RecallState = books.RecallState
+
+pub type Mark = marks.Mark
+pub type NotAMark = marks.NotAMark
 
 pub type Refusal = books.Refusal
 pub type Damage = entry_files.Damage

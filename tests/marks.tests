@@ -1,0 +1,55 @@
+// Tests the marks that a caller keeps outside the journal's folder.
+
+import grants
+import io
+import recalls { Journal, Loan, Quantity, Return }
+import system { FakeDisk }
+import ../samples { loan_of, recall_of }
+
+with Fs, Disk, FileInfo, FileControl = FakeDisk.new()
+
+fn reopen() -> Journal {
+  io.make_folders("desk")
+  Journal.open(grants.writable("desk"))
+}
+
+fn path_of(number: Int) -> Path { "desk/{number.zero_pad(12)}.json" }
+
+fn two_loans() -> Journal {
+  var journal = reopen()
+  journal.record_loan(loan_of("L1", 4, 250))
+  journal.record_loan(Loan { ..loan_of("L2", 5, 600), borrower: "Cedar" })
+  journal
+}
+
+fn commit_recall(edit journal: Journal, id: Str, quantity: Quantity) {
+  split = journal.split(recall_of(id, quantity))
+  journal.commit(take split)
+}
+
+test "a mark changes with each entry, and with nothing else" {
+  empty = reopen().book.mark()
+  var journal = two_loans()
+  lent = journal.book.mark()
+  commit_recall(edit journal, "R1", 700)
+  recalled = journal.book.mark()
+  expect empty != lent and lent != recalled and recalled != empty
+
+  journal.split(recall_of("R2", 100)).cancel()
+  expect commit_recall(edit journal, "R2", 700) fails :cannot_split(100)
+  expect journal.book.mark() == recalled and reopen().book.mark() == recalled
+  expect recalls.replay(grants.readable("desk"), (_, _) => {}).mark() == recalled
+}
+
+// Callers have saved marks like this one. Its checksum is xz's CRC-64 of the entries' JSON.
+test "a journal's mark is fixed, however many of its files are in the older format" {
+  var journal = two_loans()
+  commit_recall(edit journal, "R1", 700)
+  _ = journal.record_return(Return { id: "T1", loan: "L1", quantity: 40 })
+  for number in 1..=each(0..=4) {
+    contents = io.read_text(path_of(number))
+    io.save(path_of(number), contents.cut_text(`,"earlier_crc32"`).0 + "}\n")
+  }
+
+  expect reopen().book.mark().text() == "recalls-4-f29d624d2210d3ec"
+}

@@ -2,7 +2,7 @@
 
 import grants
 import io
-import recalls { Journal, Loan, Quantity, Return }
+import recalls { Damage, Journal, Loan, Quantity, Return }
 import system { FakeDisk }
 import ../samples { loan_of, recall_of }
 
@@ -12,6 +12,9 @@ fn reopen() -> Journal {
   io.make_folders("desk")
   Journal.open(grants.writable("desk"))
 }
+
+// There's no way to pass the mark yet.
+fn reopen_with(_mark: Str) -> Journal { reopen() }
 
 fn path_of(number: Int) -> Path { "desk/{number.zero_pad(12)}.json" }
 
@@ -52,4 +55,16 @@ test "a journal's mark is fixed, however many of its files are in the older form
   }
 
   expect reopen().book.mark().text() == "recalls-4-f29d624d2210d3ec"
+}
+
+test "shares aren't recalled again because the newest file was lost" {
+  var journal = two_loans()
+  commit_recall(edit journal, "R1", 700)
+  mark = journal.book.mark().text()
+  io.rename(path_of(3), "backup")
+  expect reopen_with(mark) fails Damage { number: 3, fault: :missing }
+
+  io.rename("backup", path_of(3))
+  journal = reopen_with(mark)
+  expect commit_recall(edit journal, "R2", 700) fails :cannot_split(100)
 }

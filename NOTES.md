@@ -1,7 +1,8 @@
 # Notes
 
 ## Open questions about the spec
-1. **Must the loss of the newest files be noticed?** We say no, since the folder has no record of its length. The journal then opens as it was before them, and their shares can be recalled again. An open writer can also miss a long gap near the end, as README.md says. To catch both, the lending system could keep `book.size()` outside the folder, and the journal could refuse to be shorter.
+1. **Which is reported if one marked entry is damaged, and a later one is absent?** We say the earlier, as without a mark. The absent one is reported once that's mended.
+2. **Should a journal that has failed a check against a mark refuse to record?** We say no, since calls without a mark behave as they did. So a caller that carries on after the `Damage` may write into the gap, and recall the same shares again.
 
 ## Rules that must always hold
 1. A recall's allocations add up to exactly its quantity, or the recall is refused.
@@ -14,6 +15,7 @@
 8. A loan is open for exactly its own quantity, less what has been returned on it.
 9. A return's settlements add up to exactly the recalled shares that came back.
 10. `:duplicate_id` is given exactly when what was sent is already recorded, and `:id_clash` exactly when something else has its id. Neither records anything.
+11. A journal that passes a check against a mark has every entry that it had when the mark was taken.
 
 ## Other rules
 - The oldest loan gives all the whole lots it can, then the next oldest, and so on. A recall isn't spread pro rata.
@@ -29,7 +31,11 @@
 - A split that's committed late still goes in if the recall would be split the same way now.
 - A committed entry can't be withdrawn or amended.
 - A file that doesn't follow the entries before it is `Damage` with the fault `:unreadable`. The number is that file's, though an earlier one may be the stranger.
+- Sound entries that aren't the marked ones are `Damage` with the fault `:unreadable` too. A replay stops there, before it visits the mark's last entry.
+- A mark has to be given exactly as it was printed, with no spaces or line break around it.
+- The mark of an empty journal fits every journal.
 - A stored entry that repeats an id is `Damage` with the fault `:against_rules`, whether or not its other fields are the same.
 - A link to nothing in an entry's place is `Damage` with the fault `:missing`.
 - Files in the folder that aren't named like entries are ignored. A name of 12 or more digits, such as 202701071200.json, is taken for an entry, so opening reports the entries before it as missing.
 - Replay works out each split and settlement again, and refuses an entry that differs. So a change to those rules has to keep the old ones for old entries.
+- Callers keep marks, so the same entries have to keep the same mark. It's worked out from each entry's JSON as this package would write it.

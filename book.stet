@@ -98,6 +98,16 @@ pub fn Book.mark(self) -> Mark {
   @marks[@size()]
 }
 
+// Whether the book's first entries are the ones that `mark` stands for.
+internal fn Book.begins_with(self, mark: Mark) -> Bool {
+  claim result == @has_had(mark)
+
+  @marks.get(mark.size) == mark
+}
+
+// Whether the book gave this mark at some point, as its entries were applied.
+internal spec fn Book.has_had(self, mark: Mark) -> Bool { @marks.has(mark) }
+
 pub fn Book.loan(self, id: Str) -> LoanState? {
   claim if @loans.get(id) is some(loan) {
     result is some(state)

@@ -90,7 +90,7 @@ fn Chain.followed_by(self, next: Envelope, contents: [u8]) -> Chain {
   }
 }
 
-fn unreadable(number: Int, why: Str) -> Damage { Damage { number, fault: :unreadable(why) } }
+pub fn unreadable(number: Int, why: Str) -> Damage { Damage { number, fault: :unreadable(why) } }
 
 // Returns the highest number in the folder, or 0 if it has no entries.
 pub fn last_number(folder: grants.Readable) -> Int {

@@ -14,7 +14,7 @@ import io
 import ./book as books { is_true_of_id }
 import ./entries
 import ./entry_files { Chain }
-import ./marks
+import ./marks { empty_mark }
 import ./splitting { can_meet, is_lawful, is_most }
 
 pub type Quantity = entries.Quantity
@@ -50,28 +50,46 @@ pub unique type Split {
 
 // Rebuilds the state from the journal in `folder`. An empty folder is a new journal, but a missing
 // one is an error, so that a mistyped path doesn't pass for a lender with no loans.
-pub fn Journal.open(take folder: grants.Writable) -> Journal fails Damage | io.Error uses files {
+//
+// The journal has to begin with the entries that `mark` stands for, and may have later ones.
+pub fn Journal.open(take folder: grants.Writable, mark: Mark = empty_mark) -> Journal
+    fails Damage | io.Error uses files {
+  claim if succeeds {
+    result.book.has_had(mark) and result.book.size() >= mark.size
+  }
+
   claim if succeeds {
     any entry_files.last_number(_) returned count { result.book.size() == count }
   }
 
-  (book, chain) = read_entries(folder.readable, (_, _) => {})
+  (book, chain) = read_entries(folder.readable, (_, _) => {}, mark)
   if book.size() > 0 { entry_files.make_durable(folder, book.size()) }
   Journal { folder, chain, book }
 }
 
 // Rebuilds the state without writing anything, as an auditor would. Each entry is checked against
-// the rules, and then passed to `visit` with its number, which counts from 1.
-pub fn replay<E>(folder: grants.Readable, visit: fn(Int, Entry) fails E) -> Book
-    fails E | Damage | io.Error uses files.read {
+// the rules, and then passed to `visit` with its number, which counts from 1. `mark` is as for
+// `Journal.open`.
+pub fn replay<E>(
+  folder: grants.Readable,
+  visit: fn(Int, Entry) fails E,
+  mark: Mark = empty_mark,
+) -> Book fails E | Damage | io.Error uses files.read {
+  claim if succeeds { result.has_had(mark) and result.size() >= mark.size }
   claim if succeeds {
     any entry_files.last_number(_) returned count { result.size() == count }
   }
 
-  read_entries(folder, visit).0
+  read_entries(folder, visit, mark).0
 }
 
-fn read_entries<E>(folder: grants.Readable, visit: fn(Int, Entry) fails E) -> (Book, Chain) {
+fn read_entries<E>(
+  folder: grants.Readable,
+  visit: fn(Int, Entry) fails E,
+  mark: Mark,
+) -> (Book, Chain) {
+  claim if succeeds { result.0.has_had(mark) }
+
   // No entry is skipped.
   claim if succeeds {
     any entry_files.last_number(_) returned count { result.0.size() == count }
@@ -85,10 +103,27 @@ fn read_entries<E>(folder: grants.Readable, visit: fn(Int, Entry) fails E) -> (B
     (entry, longer) = entry_files.load(folder, number, chain)
     apply_stored(edit book, number, entry)
     chain = longer
+
+    // This can't wait for the end, or damage to a later entry would be reported first.
+    if number == mark.size { check_against(book, mark) }
     visit(number, entry)
   }
 
+  check_against(book, mark)
   (book, chain)
+}
+
+fn check_against(book: Book, mark: Mark) fails Damage {
+  claim succeeds == book.has_had(mark)
+  claim if fails Damage(damage) {
+    damage.number == min(book.size() + 1, mark.size)
+      and (damage.fault is :missing) == (book.size() < mark.size)
+  }
+
+  if book.size() < mark.size { fail Damage { number: book.size() + 1, fault: :missing } }
+  if not book.begins_with(mark) {
+    fail entry_files.unreadable(mark.size, "the entries up to it aren't the ones that were marked")
+  }
 }
 
 fn apply_stored(edit book: Book, number: Int, entry: Entry) {
@@ -124,6 +159,23 @@ pub fn Journal.refresh(edit self) fails Damage | io.Error uses files {
     entry_files.make_durable(@folder, number)
     apply_stored(edit @book, number, entry)
     @chain = longer
+  }
+}
+
+// Catches up, and then fails as `open` would unless the journal begins with the entries that `mark`
+// stands for. It only goes back to the files that it had already read if it's going to fail.
+pub fn Journal.check_mark(edit self, mark: Mark) fails Damage | io.Error uses files {
+  claim if succeeds { @book.has_had(mark) and @book.size() >= mark.size }
+  claim succeeds == (Journal.refresh returned _ and @book.has_had(mark))
+  claim never uses files except [files.read, entry_files.make_durable]
+
+  {
+    @refresh()
+    check_against(@book, mark)
+  } catch Damage(damage) {
+    // Damage names the first entry at fault, which may be one that was read before.
+    _ = read_entries(@folder.readable, (_, _) => {}, mark)
+    fail damage
   }
 }
 

@@ -2,7 +2,7 @@
 
 import grants
 import io
-import recalls { Damage, Journal, Loan, Quantity, Return }
+import recalls { Book, Damage, Journal, Loan, Mark, NotAMark, Quantity, Return }
 import system { FakeDisk }
 import ../samples { loan_of, recall_of }
 
@@ -13,8 +13,11 @@ fn reopen() -> Journal {
   Journal.open(grants.writable("desk"))
 }
 
-// There's no way to pass the mark yet.
-fn reopen_with(_mark: Str) -> Journal { reopen() }
+fn reopen_with(mark: Str) -> Journal { Journal.open(grants.writable("desk"), Mark.parse(mark)) }
+
+fn replay_with(mark: Str) -> Book {
+  recalls.replay(grants.readable("desk"), (_, _) => {}, Mark.parse(mark))
+}
 
 fn path_of(number: Int) -> Path { "desk/{number.zero_pad(12)}.json" }
 
@@ -42,6 +45,7 @@ test "a mark changes with each entry, and with nothing else" {
   expect commit_recall(edit journal, "R2", 700) fails :cannot_split(100)
   expect journal.book.mark() == recalled and reopen().book.mark() == recalled
   expect recalls.replay(grants.readable("desk"), (_, _) => {}).mark() == recalled
+  expect reopen_with(each(empty, lent, recalled).text()).book.size() == 3
 }
 
 // Callers have saved marks like this one. Its checksum is xz's CRC-64 of the entries' JSON.
@@ -54,7 +58,8 @@ test "a journal's mark is fixed, however many of its files are in the older form
     io.save(path_of(number), contents.cut_text(`,"earlier_crc32"`).0 + "}\n")
   }
 
-  expect reopen().book.mark().text() == "recalls-4-f29d624d2210d3ec"
+  mark = "recalls-4-f29d624d2210d3ec"
+  expect reopen_with(mark).book.mark().text() == mark
 }
 
 test "shares aren't recalled again because the newest file was lost" {
@@ -63,8 +68,32 @@ test "shares aren't recalled again because the newest file was lost" {
   mark = journal.book.mark().text()
   io.rename(path_of(3), "backup")
   expect reopen_with(mark) fails Damage { number: 3, fault: :missing }
+  expect replay_with(mark) fails Damage { number: 3, fault: :missing }
 
   io.rename("backup", path_of(3))
+  expect replay_with(mark).size() == 3
   journal = reopen_with(mark)
   expect commit_recall(edit journal, "R2", 700) fails :cannot_split(100)
+}
+
+test "another recall in a lost one's place doesn't pass for it" {
+  var journal = two_loans()
+  commit_recall(edit journal, "R1", 700)
+  mark = journal.book.mark().text()
+  io.remove(path_of(3))
+
+  journal = reopen()
+  commit_recall(edit journal, "R2", 700)
+  expect reopen_with(mark) fails Damage { number: 3, fault: :unreadable(_) }
+
+  journal.record_loan(loan_of("L3", 6, 100))
+  expect reopen_with(mark) fails Damage { number: 3, fault: :unreadable(_) }
+
+  for number in 1..=4 { io.remove(path_of(number)) }
+  expect reopen_with(mark) fails Damage { number: 1, fault: :missing }
+}
+
+test "text that isn't a mark doesn't open the folder" {
+  mark = two_loans().book.mark().text()
+  expect reopen_with(each("", "hello", mark[..mark.size - 1])) fails NotAMark {}
 }

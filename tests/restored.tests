@@ -28,13 +28,12 @@ fn extend(size: Int, prefix: Str) -> Journal {
 }
 
 // Returns the book that passed. `writer` was opened before the folder changed.
-fn book_by(way: Way, edit writer: Journal, _mark: Mark) -> Book {
-  // There's no way to pass the mark yet.
+fn book_by(way: Way, edit writer: Journal, mark: Mark) -> Book {
   match way {
-    :open => reopen().book
-    :replay => recalls.replay(grants.readable("desk"), (_, _) => {})
+    :open => Journal.open(grants.writable("desk"), mark).book
+    :replay => recalls.replay(grants.readable("desk"), (_, _) => {}, mark)
     :check => {
-      writer.refresh()
+      writer.check_mark(mark)
       writer.book
     }
   }
@@ -75,7 +74,7 @@ test "the first marked entry that's absent is the one reported" (
   lost = List.filled_by(history, at => at + 1).filter(number => is_lost[number - 1])
   for number in lost { io.rename(path_of(number), "backup{number}") }
 
-  // An open journal only goes back to the files that it has read if it can't catch up.
+  // An open journal only goes back to the files that it has read if it finds a later fault.
   if lost.any(number => way is not :check or number >= read) {
     expect book_by(way, edit writer, mark) fails Damage { number, fault: :missing }
       and number == lost[0]
@@ -83,4 +82,44 @@ test "the first marked entry that's absent is the one reported" (
 
   for number in lost { io.rename_new("backup{number}", path_of(number)) }
   expect book_by(way, edit writer, mark).size() == history
+}
+
+test "an open journal notices a long gap by another writer's mark" {
+  var writer = extend(1, "old")
+  mark = extend(19, "old").book.mark()
+  for number in 2..=18 { io.rename(path_of(number), "backup{number}") }
+  changes = Fs.changes_tried
+  expect writer.check_mark(mark) fails Damage { number: 2, fault: :missing }
+  expect Fs.changes_tried == changes
+
+  for number in 2..=18 { io.rename_new("backup{number}", path_of(number)) }
+  writer.check_mark(mark)
+  expect writer.book.size() == 19
+}
+
+test "replaced entries are reported at the mark's last, whatever has happened to later ones" {
+  var writer = extend(1, "old")
+  mark = extend(3, "old").book.mark()
+  if each(false, true) { writer = extend(each(3, 4), "old") }
+  for number in 2..=max(writer.book.size(), 3) { io.remove(path_of(number)) }
+  _ = extend(5, "new")
+  io.save(path_of(5), "junk")
+  expect book_by(each(Way.all), edit writer, mark) fails Damage { number: 3, fault: :unreadable(_) }
+}
+
+test "other damage is reported as it is without a mark" {
+  var writer = extend(1, "old")
+  mark = extend(3, "old").book.mark()
+  _ = extend(5, "old")
+  damaged = each(1..=5)
+  io.save(path_of(damaged), "junk")
+  expect book_by(each(Way.all), edit writer, mark) fails Damage { number, fault: :unreadable(_) }
+    and number == damaged
+}
+
+test "an open journal that has lost an entry newer than the mark doesn't pass" {
+  mark = extend(2, "old").book.mark()
+  var writer = extend(3, "old")
+  io.remove(path_of(3))
+  expect writer.check_mark(mark) fails Damage { number: 3, fault: :missing }
 }

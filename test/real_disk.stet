@@ -2,7 +2,7 @@
 
 import grants
 import io
-import recalls { Journal, Loan, Recall, Return }
+import recalls { Damage, Journal, Loan, Mark, Recall, Return }
 import time { Date }
 
 const folder: Path = "tmp/real_disk"
@@ -35,6 +35,16 @@ fn write_history(edit journal: Journal, loans: Int) {
   }
 }
 
+// Removes the mark's last entry, and says whether opening the folder reports that.
+fn notices_lost_entry(mark: Mark) -> Bool {
+  io.remove("{folder}/{mark.size.zero_pad(12)}.json")
+  _ = Journal.open(grants.writable(folder), mark) catch Damage(damage) {
+    return damage == Damage { number: mark.size, fault: :missing }
+  }
+
+  false
+}
+
 fn main() -> u8 {
   loans = match Env.args() {
     [count] => count.to_int() else return 2
@@ -48,14 +58,17 @@ fn main() -> u8 {
   var journal = Journal.open(grants.writable(folder))
   write_history(edit journal, loans)
   written = Clock.monotonic()
-  reopened = Journal.open(grants.writable(folder))
+  mark = Mark.parse(journal.book.mark().text())
+  reopened = Journal.open(grants.writable(folder), mark)
   Console.print(
     "{reopened.book.size()} entries: written in {written - start}, reopened in {Clock.monotonic() - written}"
   )
+  is_noticed = notices_lost_entry(mark)
   io.remove_tree(folder)
 
   book = reopened.book
-  is_right = reopened.book.size() == 3 * loans + 1
+  is_right = is_noticed
+    and reopened.book.size() == 3 * loans + 1
     and book.all_loans() == journal.book.all_loans()
     and book.all_recalls() == journal.book.all_recalls()
     and book.all_loans().all(state => state.open == 100 and state.recalled == 50)

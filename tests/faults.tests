@@ -60,6 +60,7 @@ test "a power cut at any point keeps what was acknowledged, and at most one entr
 
   Disk.restart(each(0..6))
   expect acknowledged <= reopen().book.size() <= acknowledged + 1
+  _ = Journal.open(grants.fake_folder(), journal.book.mark())
   take_every_step()
   expect_every_step_once()
 }
@@ -158,4 +159,20 @@ test "of writers that race for one id, only those whose recall was recorded are 
   expect book.size() == 3
   expect outcomes
     == quantities.map(quantity => book.recall("R7")?.recall == recall_of("R7", quantity))
+}
+
+test "writers that act at the same time pass each other's marks" {
+  var journal = reopen()
+  for step in 0..2 { take_step(edit journal, step) }
+
+  marks = simulate(only: [], () => tasks.map_index(2, writer => {
+    var earlier = reopen()
+    expect recall_until_decided("R{writer}")
+    mark = reopen().book.mark()
+    earlier.check_mark(mark)
+    mark
+  }))
+
+  for mark in marks { journal.check_mark(mark) }
+  expect marks.has(journal.book.mark())
 }

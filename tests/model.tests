@@ -4,7 +4,7 @@
 
 import grants
 import random
-import recalls { Book, Journal, Loan, LoanState, Recall, Refusal, Return }
+import recalls { Book, Journal, Loan, LoanState, Mark, Recall, Refusal, Return }
 import system { FakeDisk }
 import time { Date }
 
@@ -190,6 +190,7 @@ fn expect_same_state(book: Book, model: Model, scale: Scale) {
 fn compare(steps: [Step], scale: Scale) {
   var journal = Journal.open(grants.fake_folder()), model = Model {}
   var other = Journal.open(grants.fake_folder())
+  var marks: List<Mark> = [journal.book.mark()]
   for at, step in steps {
     id = "{at}"
     match step {
@@ -223,10 +224,15 @@ fn compare(steps: [Step], scale: Scale) {
     }
 
     expect_same_state(journal.book, model, scale)
+    marks.push_unique(journal.book.mark())
   }
 
   journal.refresh()
   expect Journal.open(grants.fake_folder()).book == journal.book
+
+  // There was one mark for each length of the history, and they all still pass.
+  expect marks.size == model.recorded.size + 1
+  for mark in marks { other.check_mark(mark) }
 }
 
 test "the journal agrees with the model" (steps: List<Step>, scale: Scale) { compare(steps, scale) }

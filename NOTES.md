@@ -1,14 +1,13 @@
 # Notes
 
 ## Open questions about the spec
-1. **Which is reported if one marked entry is damaged, and a later one is absent?** We say the earlier, as without a mark. The absent one is reported once that's mended.
-2. **Should a journal that has failed a check against a mark refuse to record?** We say no, since calls without a mark behave as they did. So a caller that carries on after the `Damage` may write into the gap, and recall the same shares again.
+None.
 
 ## Rules that must always hold
 1. A recall's allocations add up to exactly its quantity, or the recall is refused.
 2. No loan is recalled beyond its open quantity, however many recalls name it.
 3. Every allocation except the last is a multiple of the lot size.
-4. A newer loan is never recalled while an older one has a whole lot left to give.
+4. A split never takes from a newer loan while an older one has a whole lot left to give.
 5. A return never settles a newer recall while an older one in that security is outstanding.
 6. What the borrowers owe in a security is exactly what its recalls are waiting for.
 7. Reopening the folder gives back everything that was acknowledged, once each, and nothing that was refused or cancelled.
@@ -16,6 +15,9 @@
 9. A return's settlements add up to exactly the recalled shares that came back.
 10. `:duplicate_id` is given exactly when what was sent is already recorded, and `:id_clash` exactly when something else has its id. Neither records anything.
 11. A journal that passes a check against a mark has every entry that it had when the mark was taken.
+12. Every share of a recall is settled, withdrawn or still awaited, and only one of those.
+13. A withdrawal's releases add up to exactly its quantity, and never touch a later recall.
+14. What a loan owes is exactly what's unpaid on its allocations, and none of those is ever below 0.
 
 ## Other rules
 - The oldest loan gives all the whole lots it can, then the next oldest, and so on. A recall isn't spread pro rata.
@@ -27,15 +29,21 @@
 - A recall's age is its place in the journal.
 - Each recall gives its own lot size, and the journal doesn't compare it with earlier ones.
 - A return pays off the recalled part of its loan before the rest, and needn't be in whole lots.
-- Loans, recalls and returns each have their own ids, which are compared exactly, and stay taken after a loan closes or a recall is settled. A cancelled or refused id stays free.
+- A return pays its own loan's allocations, the oldest recall's first, whichever recalls it settles. So a settled recall may have unpaid allocations, and a waiting one may have none.
+- A withdrawal takes any number of shares, in whole lots or not, off what its recall still waits for. The recall keeps its place in the queue until that's 0.
+- A withdrawal releases unpaid shares from its recall's last allocation back to the first, and then from the earlier recalls in that security, newest first, whether they're waiting or not.
+- Released shares are like any that were never recalled. No recall is split again, so an older loan may then have whole lots free while a newer one still owes.
+- Loans, recalls, returns and withdrawals each have their own ids, which are compared exactly, and stay taken after a loan closes or a recall is settled or withdrawn. A cancelled or refused id stays free.
 - A split that's committed late still goes in if the recall would be split the same way now.
-- A committed entry can't be withdrawn or amended.
+- An entry is never removed or amended. A withdrawal is a new entry, which leaves its recall's quantity and allocations as they were committed, and can't be undone.
 - A file that doesn't follow the entries before it is `Damage` with the fault `:unreadable`. The number is that file's, though an earlier one may be the stranger.
 - Sound entries that aren't the marked ones are `Damage` with the fault `:unreadable` too. A replay stops there, before it visits the mark's last entry.
+- If one marked entry is damaged and a later one is absent, the earlier fault is reported.
+- A failed check against a mark doesn't stop that journal from recording.
 - A mark has to be given exactly as it was printed, with no spaces or line break around it.
 - The mark of an empty journal fits every journal.
 - A stored entry that repeats an id is `Damage` with the fault `:against_rules`, whether or not its other fields are the same.
 - A link to nothing in an entry's place is `Damage` with the fault `:missing`.
 - Files in the folder that aren't named like entries are ignored. A name of 12 or more digits, such as 202701071200.json, is taken for an entry, so opening reports the entries before it as missing.
-- Replay works out each split and settlement again, and refuses an entry that differs. So a change to those rules has to keep the old ones for old entries.
+- Replay works out each split, settlement and release again, and refuses an entry that differs. So a change to those rules has to keep the old ones for old entries.
 - Callers keep marks, so the same entries have to keep the same mark. It's worked out from each entry's JSON as this package would write it.

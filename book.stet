@@ -1,5 +1,6 @@
 // The state that a journal's entries add up to. New entries and replayed ones take the same path.
 
+import ./debts { Debt }
 import ./entries { Allocation, Entry, Loan, Recall, RecallEntry, Return, ReturnEntry, Settlement }
 import ./marks { Mark, empty_mark }
 import ./position { Excess, Position }
@@ -48,8 +49,18 @@ internal spec fn is_true_of_id<T: Exact>(why: Refusal, id: Str, sent: T, recorde
 // `open` is what the borrower still holds, and `recalled` is the part of it that they owe.
 pub data LoanState { loan: Loan, open: Int, recalled: Int }
 
-// `outstanding` is what the recall is still waiting for, which is 0 once it's settled.
-pub data RecallState { recall: Recall, allocations: List<Allocation>, outstanding: Int }
+// The shares that a loan still owes on one allocation, which may be 0.
+pub data Unpaid { loan: Text, quantity: Int }
+
+// `outstanding` is what the recall is still waiting for, which is 0 once it's settled. `unpaid` has
+// an item for each allocation, in the same order. It needn't add up to `outstanding`, since a
+// return pays its own loan's allocations but settles the oldest recall.
+pub data RecallState {
+  recall: Recall,
+  allocations: List<Allocation>,
+  outstanding: Int,
+  unpaid: List<Unpaid>,
+}
 
 // Positions are kept by security, and the rest by id, in the order they were recorded.
 pub type Book {
@@ -139,7 +150,7 @@ pub fn Book.recall(self, id: Str) -> RecallState? {
   claim if result is some(state) { 0 <= state.outstanding <= state.recall.quantity }
 
   entry = try @recalls.get(id)
-  state_of_recall(entry, @outstanding(entry.recall.security).first_where(it => it.recall == id))
+  @state_of_recall(entry, @outstanding(entry.recall.security).first_where(it => it.recall == id))
 }
 
 // Returns what the return with this id settled.
@@ -164,7 +175,7 @@ pub fn Book.all_recalls(self) -> List<RecallState> {
   claim every at, id in @recalls.keys() { @recall(id) == result[at] }
 
   outstanding = @outstanding_by_id()
-  @recalls.map((id, entry) => state_of_recall(entry, outstanding.get(id)))
+  @recalls.map((id, entry) => @state_of_recall(entry, outstanding.get(id)))
 }
 
 internal spec fn Book.returned(self, id: Str) -> Return? { @returns.get(id)?.returned }
@@ -191,11 +202,12 @@ fn state_of_loan(loan: Loan, balance: Balance?) -> LoanState {
 }
 
 // A settled recall isn't waiting.
-fn state_of_recall(entry: RecallEntry, waiting: Outstanding?) -> RecallState {
+fn Book.state_of_recall(self, entry: RecallEntry, waiting: Outstanding?) -> RecallState {
   RecallState {
     recall: entry.recall,
     allocations: entry.allocations,
     outstanding: waiting?.quantity else 0,
+    unpaid: @debts_on(entry.recall).map(debt => Unpaid { loan: debt.loan, quantity: debt.unpaid }),
   }
 }
 
@@ -271,6 +283,12 @@ internal fn Book.balances(self, security: Str) -> [Balance] {
 fn Book.outstanding(self, security: Str) -> [Outstanding] {
   position = @positions.get(security) else return []
   position.recalls
+}
+
+// Returns a recall's debts, in the order of its allocations.
+fn Book.debts_on(self, recall: Recall) -> [Debt] {
+  position = @positions.get(recall.security) else return []
+  position.debts.on(recall.id)
 }
 
 internal fn Book.allocations_for(self, recall: Recall) -> List<Allocation> fails Refusal {

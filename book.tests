@@ -36,7 +36,8 @@ test "a closed loan and a settled recall can still be looked up, and their ids s
 
   allocations: List<Allocation> = [Allocation { loan: "a", quantity: 100 }]
   expect book.loan("a") == LoanState { loan, open: 0, recalled: 0 }
-  expect book.recall("R1") == RecallState { recall, allocations, outstanding: 0 }
+  unpaid: List<Unpaid> = [Unpaid { loan: "a", quantity: 0 }]
+  expect book.recall("R1") == RecallState { recall, allocations, outstanding: 0, unpaid }
   expect book.settlements("T1") is some(parts)
     and parts == [Settlement { recall: "R1", quantity: 100 }]
   expect book.loan("b") is none and book.recall("R2") is none and book.settlements("T2") is none
@@ -47,6 +48,16 @@ test "a closed loan and a settled recall can still be looked up, and their ids s
   expect book.apply(:loan(loan)) fails :duplicate_id("a")
   expect book.add_recall(recall) fails :duplicate_id("R1")
   expect book.add_return(returned) fails :duplicate_id("T1")
+}
+
+test "a return pays its own loan's oldest allocation, whichever recall it settles" {
+  var book = book_of([loan_of("a", 1, 250), loan_of("b", 2, 600)])
+  book.add_recall(recall_of("R1", 330))
+  book.add_recall(recall_of("R2", 400))
+  book.add_return(Return { id: "T1", loan: "b", quantity: 330 })
+  expect book.all_recalls().map(state => state.outstanding) == [0, 400]
+  expect book.all_recalls().map(state => state.unpaid.map(part => (part.loan, part.quantity)))
+    == [[("a", 200), ("b", 0)], [("b", 200)]]
 }
 
 test "a return needs a loan with that many shares open" {

@@ -1,13 +1,15 @@
-// The live balances in one security. Closed loans and settled recalls aren't kept here, so a long
-// history doesn't slow a split or a return.
+// The live balances in one security. Closed loans and settled recalls aren't kept here, and debts
+// that are at 0 are never visited, so a long history doesn't slow a call.
 
+import ./debts { Debts }
 import ./entries { Loan, Recall, Return, Settlement }
 import ./settling {
   Outstanding, deduct, due_to, given_to, has_distinct_recalls, is_oldest_first, settle,
   spares_newer,
 }
 import ./splitting {
-  Balance, allocate, asked_of, balance_by_id, has_distinct_ids, open_on, recalled_on, shares_by_age,
+  Balance, allocate, allocations_of, asked_of, balance_by_id, has_distinct_ids, open_on,
+  recalled_on, shares_by_age,
 }
 
 // A return is for more shares than its loan has open.
@@ -17,6 +19,7 @@ pub data Excess { open: Int }
 pub type Position {
   pub readonly loans: List<Balance> = [],
   pub readonly recalls: List<Outstanding> = [],
+  pub readonly debts: Debts = Debts.new(),
 }
   claim has_distinct_ids(@loans)
   claim has_distinct_recalls(@recalls)
@@ -86,6 +89,7 @@ pub fn Position.add_recall(edit self, recall: Recall) {
   }
 
   shares = shares_by_age(@loans, recall.quantity, recall.lot_size)
+  @debts.add(recall.id, allocations_of(@loans, shares))
   for at, share in shares { @loans[at].recalled += share }
   prove every id: Text {
     recalled_on(id, @loans) == recalled_on(id, old @loans) + asked_of(id, allocations)
@@ -111,7 +115,8 @@ pub fn Position.settlements_for(self, returned: Return) -> List<Settlement> {
   settle(@recalls, min(returned.quantity, loan.recalled))
 }
 
-// Takes a return off its loan, and off the recalls that `settlements_for` gives for it.
+// Takes a return off its loan and that loan's debts, and off the recalls that `settlements_for`
+// gives for it.
 pub fn Position.add_return(edit self, returned: Return) {
   claim succeeds
     == (old @loans).any(loan => loan.loan == returned.loan and returned.quantity <= loan.open)
@@ -147,6 +152,7 @@ pub fn Position.add_return(edit self, returned: Return) {
   settled = min(returned.quantity, @loans[at].recalled)
   settlements = settle(@recalls, settled)
   deduct(edit @recalls, settlements)
+  @debts.pay(returned.loan, settled)
   @loans[at].recalled -= settled
   @loans[at].open -= returned.quantity
   if @loans[at].open == 0 { _ = @loans.remove(at) }

@@ -30,6 +30,7 @@ pub type ReturnEntry = entries.ReturnEntry
 pub type Book = books.Book
 pub type LoanState = books.LoanState
 pub type RecallState = books.RecallState
+pub type Unpaid = books.Unpaid
 
 pub type Mark = marks.Mark
 pub type NotAMark = marks.NotAMark
@@ -242,6 +243,7 @@ pub fn Journal.commit(edit self, take split: Split) fails Refusal | Damage | io.
       recall: entry.recall,
       allocations: entry.allocations,
       outstanding: entry.recall.quantity,
+      unpaid: entry.allocations.map(part => Unpaid { loan: part.loan, quantity: part.quantity }),
     }
   }
 

@@ -129,7 +129,7 @@ pub fn shares_by_age(loans: [Balance], quantity: Quantity, lot_size: Quantity) -
 }
 
 // Names the loan that gives each of `shares`, and leaves out those that give nothing.
-fn allocations_of(loans: [Balance], shares: [Int]) -> List<Allocation> {
+pub fn allocations_of(loans: [Balance], shares: [Int]) -> List<Allocation> {
   require shares.size <= loans.size
   proved require every share in shares { share >= 0 }
 

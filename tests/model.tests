@@ -4,7 +4,7 @@
 
 import grants
 import random
-import recalls { Book, Journal, Loan, LoanState, Mark, Recall, Refusal, Return }
+import recalls { Book, Journal, Loan, LoanState, Mark, Recall, Refusal, Return, Unpaid }
 import system { FakeDisk }
 import time { Date }
 
@@ -13,14 +13,22 @@ with Fs, Disk, FileInfo, FileControl = FakeDisk.new()
 // Each share on loan is an item of `shares`, which says whether it has been recalled.
 data ModelLoan { loan: Loan, shares: List<Bool> }
 
+// `givers` has each loan that the recall asked for shares.
+data ModelRecall { recall: Recall, givers: List<Text> }
+
+// One share that a loan was asked for.
+data Asked { recall: Text, loan: Text }
+
 // What a caller sends, in the journal's own quantities.
 type Request = loan(Loan) | recall(Recall) | returned(Return)
 
 // `waiting` has a security and a recall's id for each share that's due, with the oldest first.
+// `unpaid` has each share that a loan still owes, in the order they were asked for.
 data Model {
   loans: List<ModelLoan> = [],
-  recalls: List<Text> = [],
+  recalls: List<ModelRecall> = [],
   waiting: List<(Text, Text)> = [],
+  unpaid: List<Asked> = [],
   recorded: List<Request> = [],
 }
 
@@ -42,12 +50,15 @@ fn Model.split(self, recall: Recall) -> List<Text>? {
 }
 
 fn Model.commit(edit self, recall: Recall, givers: [Text]) {
-  @recalls.push(recall.id)
+  var asked = copy givers
+  asked.dedup()
+  @recalls.push(ModelRecall { recall, givers: asked })
   for giver in givers {
     at = @loans.find_where(held => held.loan.id == giver) else panic("a giver is a loan")
     share = @loans[at].shares.find(false) else panic("a giver has a share to give")
     @loans[at].shares[share] = true
     @waiting.push((recall.security, recall.id))
+    @unpaid.push(Asked { recall: recall.id, loan: giver })
   }
 }
 
@@ -63,6 +74,8 @@ fn Model.give_back(edit self, returned: Return) -> List<Text>? {
       security = @loans[at].loan.security
       oldest = @waiting.find_where(due => due.0 == security) else panic("a recalled share is due")
       takers.push(@waiting.remove(oldest).1)
+      owed = @unpaid.find_where(asked => asked.loan == returned.loan) else panic("it was asked for")
+      _ = @unpaid.remove(owed)
     }
   }
 
@@ -183,8 +196,16 @@ fn expect_same_state(book: Book, model: Model, scale: Scale) {
     recalled: held.shares.count(share => share) * scale,
   })
 
-  expect book.all_recalls().map(state => (state.recall.id, state.outstanding))
-    == model.recalls.map(recall => (recall, model.waiting.count(due => due.1 == recall) * scale))
+  states = book.all_recalls()
+  expect states.map(state => state.recall.id) == model.recalls.map(made => made.recall.id)
+  for at, state in states {
+    id = state.recall.id
+    expect state.outstanding == model.waiting.count(due => due.1 == id) * scale
+    expect state.unpaid == model.recalls[at].givers.map(loan => Unpaid {
+      loan,
+      quantity: model.unpaid.count(asked => asked.recall == id and asked.loan == loan) * scale,
+    })
+  }
 }
 
 fn compare(steps: [Step], scale: Scale) {

@@ -1,7 +1,7 @@
 // Keeps track of which loans still owe shares on which recalls.
 
 import sorted { SortedMap }
-import ./entries { Allocation, Quantity }
+import ./entries { Allocation, Quantity, Release }
 
 // The shares that are still unpaid on one allocation.
 pub data Debt { recall: Text, loan: Text, unpaid: Int } where unpaid >= 0
@@ -79,6 +79,30 @@ pub fn Debts.pay(edit self, loan: Str, quantity: Int) {
   }
 }
 
+// Returns what a withdrawal of `quantity` shares from `recall` would release. It starts at that
+// recall's last debt, and works back.
+pub fn Debts.releases_for(self, recall: Str, quantity: Quantity) -> List<Release> {
+  var releases = List<Release>(), at = @spans[recall].end, left: Int = quantity
+  while left > 0 {
+    at = @newest_before(at)
+    debt = @all[at]
+    released = min(left, debt.unpaid)
+    releases.push(Release { recall: debt.recall, loan: debt.loan, quantity: released })
+    left -= released
+  }
+
+  releases
+}
+
+// Takes off the debts what `releases_for` gave for `recall`.
+pub fn Debts.release(edit self, recall: Str, releases: [Release]) {
+  var at = @spans[recall].end
+  for part in releases {
+    at = @newest_before(at)
+    @reduce(at, part.quantity)
+  }
+}
+
 // Finds the oldest debt that a loan hasn't paid in full.
 fn Debts.oldest_of(self, loan: Str) -> Int {
   proved require any debt in @all { debt.loan == loan and debt.unpaid > 0 }
@@ -87,6 +111,17 @@ fn Debts.oldest_of(self, loan: Str) -> Int {
   claim every debt in @all[..result] { debt.loan != loan or debt.unpaid == 0 }
 
   (@owing_by_loan[loan].first() else panic("the loan owes something")).key
+}
+
+// Finds the last debt before `end` that isn't at 0.
+fn Debts.newest_before(self, end: Int) -> Int {
+  proved require 0 <= end <= @all.size and any debt in @all[..end] { debt.unpaid > 0 }
+
+  claim is_owing(@all, result) and result < end
+  claim every debt in @all[result + 1..end] { debt.unpaid == 0 }
+
+  var earlier = @owing.iter().less_than(end).descending()
+  (earlier.next() else panic("something is owed")).key
 }
 
 fn Debts.reduce(edit self, at: Int, quantity: Quantity) {

@@ -20,6 +20,14 @@ pub data Return { id: Text, loan: Text, quantity: Quantity }
 // The part of a return that went to one recall.
 pub data Settlement { recall: Text, quantity: Quantity }
 
+// Calls off some of the shares that a committed recall is still waiting for.
+pub data Withdrawal { id: Text, recall: Text, quantity: Quantity }
+
+// The part of a withdrawal that one loan no longer owes on one recall. The rules only give
+// quantities of at least 1. It's an Int so that a stored 0 is against the rules, and not
+// unreadable.
+pub data Release { recall: Text, loan: Text, quantity: Int }
+
 // The allocations have the oldest loan first.
 pub data RecallEntry { recall: Recall, allocations: List<Allocation> }
 

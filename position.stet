@@ -2,10 +2,10 @@
 // that are at 0 are never visited, so a long history doesn't slow a call.
 
 import ./debts { Debts }
-import ./entries { Loan, Recall, Return, Settlement }
+import ./entries { Loan, Recall, Release, Return, Settlement, Withdrawal }
 import ./settling {
   Outstanding, deduct, due_to, given_to, has_distinct_recalls, is_oldest_first, settle,
-  spares_newer,
+  spares_newer, withdraw,
 }
 import ./splitting {
   Balance, allocate, allocations_of, asked_of, balance_by_id, has_distinct_ids, open_on,
@@ -156,6 +156,33 @@ pub fn Position.add_return(edit self, returned: Return) {
   @loans[at].recalled -= settled
   @loans[at].open -= returned.quantity
   if @loans[at].open == 0 { _ = @loans.remove(at) }
+}
+
+// Returns what a withdrawal would release.
+pub fn Position.releases_for(self, withdrawal: Withdrawal) -> List<Release> {
+  proved require withdrawal.quantity <= due_to(withdrawal.recall, @recalls)
+
+  @debts.releases_for(withdrawal.recall, withdrawal.quantity)
+}
+
+// Takes a withdrawal off its recall, and off the debts and loans that `releases_for` gives for it.
+pub fn Position.add_withdrawal(edit self, withdrawal: Withdrawal) {
+  proved require withdrawal.quantity <= due_to(withdrawal.recall, @recalls)
+
+  releases = @releases_for(withdrawal)
+  at = @recalls.find_where(it => it.recall == withdrawal.recall) else panic("the recall is waiting")
+  withdraw(edit @recalls, at, withdrawal.quantity)
+  @debts.release(withdrawal.recall, releases)
+  release_loans(edit @loans, releases)
+}
+
+// This totals the releases first, so that it needn't search the loans for each one.
+fn release_loans(edit loans: List<Balance>, releases: [Release]) {
+  var released = Map<Text, Int>()
+  for part in releases { released.get_or_insert(part.loan, 0) += part.quantity }
+  for edit loan in loans {
+    if released.get(loan.loan) is some(quantity) { loan.recalled -= quantity }
+  }
 }
 
 // Finds a return's loan, and checks that it has that many shares open.

@@ -72,3 +72,39 @@ test "a loan can't give back more than it has open" {
   expect position.give_back("a", 300) == ""
   expect position.give_back("a", 1) fails Excess { open: 0 }
 }
+
+// Makes a withdrawal, and gives what it released as "recall/loan:quantity" for each allocation.
+fn Position.call_off(edit self, recall: Str, quantity: Quantity) -> Text {
+  require quantity <= @recalls.sum(it => if it.recall == recall { it.quantity } else { 0 })
+
+  withdrawal = Withdrawal { id: "W", recall, quantity }
+  releases = @releases_for(withdrawal)
+  @add_withdrawal(withdrawal)
+  releases.map(part => "{part.recall}/{part.loan}:{part.quantity}").join(" ")
+}
+
+test "a recall keeps its place in the queue until it's withdrawn in full" {
+  var position = position_of([("a", 1, 1000)])
+  for id in ["first", "second", "third"] { position.add_recall(recall_of(id, 200)) }
+
+  expect position.call_off("second", 1) == "second/a:1"
+  expect position.recalls.map(it => (it.recall, it.quantity))
+    == [("first", 200), ("second", 199), ("third", 200)]
+
+  expect position.call_off("second", 199) == "second/a:199"
+  expect position.give_back("a", 250) == "first:200 third:50"
+  expect position.debts.all.map(debt => debt.unpaid) == [0, 0, 150]
+  expect position.loans.map(loan => (loan.open, loan.recalled)) == [(750, 150)]
+}
+
+test "a waiting recall with nothing unpaid releases earlier ones, and never a later one" {
+  var position = position_of([("a", 1, 200), ("b", 2, 200), ("c", 3, 100)])
+  for (id, quantity) in [("first", 100), ("second", 100), ("third", 200), ("fourth", 100)] {
+    position.add_recall(recall_of(id, quantity))
+  }
+
+  expect position.give_back("b", 200) == "first:100 second:100"
+  expect position.call_off("third", 150) == "second/a:100 first/a:50"
+  expect position.loans.map(loan => (loan.loan, loan.recalled)) == [("a", 50), ("c", 100)]
+  expect position.recalls.map(it => (it.recall, it.quantity)) == [("third", 50), ("fourth", 100)]
+}

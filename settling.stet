@@ -1,4 +1,4 @@
-// Decides which recalls get the shares that come back.
+// Decides which recalls get the shares that come back, and keeps the queue of those still waiting.
 
 import ./entries { Quantity, Settlement }
 
@@ -66,6 +66,14 @@ pub fn deduct(edit recalls: List<Outstanding>, settlements: [Settlement]) {
   recalls.remove_range(0, settlements.size - 1)
   left = recalls[0].quantity - last.quantity
   if left > 0 { recalls[0].quantity = left } else { _ = recalls.remove(0) }
+}
+
+// Takes `quantity` shares off what one recall is waiting for, and drops it if that's all of them.
+pub fn withdraw(edit recalls: List<Outstanding>, at: Int, quantity: Quantity) {
+  proved require 0 <= at < recalls.size and quantity <= recalls[at].quantity
+
+  left = recalls[at].quantity - quantity
+  if left > 0 { recalls[at].quantity = left } else { _ = recalls.remove(at) }
 }
 
 // Whether every recall that's newer than the oldest one still outstanding is just as it was.

@@ -1,7 +1,10 @@
 // The state that a journal's entries add up to. New entries and replayed ones take the same path.
 
-import ./debts { Debt }
-import ./entries { Allocation, Entry, Loan, Recall, RecallEntry, Return, ReturnEntry, Settlement }
+import ./debts { Debt, released_to }
+import ./entries {
+  Allocation, Entry, Loan, Recall, RecallEntry, Release, Return, ReturnEntry, Settlement,
+  Withdrawal, WithdrawalEntry,
+}
 import ./marks { Mark, empty_mark }
 import ./position { Excess, Position }
 import ./settling { Outstanding, due_to, given_to, is_oldest_first, spares_newer }
@@ -11,12 +14,14 @@ import ./splitting {
 
 // Why the rules don't allow something. A refusal changes nothing.
 pub type Refusal =
-  | duplicate_id(Text)  // This very loan, recall or return is already recorded.
+  | duplicate_id(Text)  // This very loan, recall, return or withdrawal is already recorded.
   | id_clash(Text)      // Another one has its id.
   | unknown_loan(Text)
+  | unknown_recall(Text)
   | cannot_split(most: Int)  // A recall for `most` shares, or for fewer, could be met.
   | exceeds_loan(open: Int)
-  | stale  // The allocations or settlements aren't the ones that the balances now call for.
+  | exceeds_recall(outstanding: Int)
+  | stale  // The allocations, settlements or releases aren't what the balances now call for.
 
 Refusal is Shown {
   fn text(self) -> Text {
@@ -24,8 +29,10 @@ Refusal is Shown {
       :duplicate_id(id) => "{id} is already in the journal"
       :id_clash(id) => "the id {id} belongs to something else in the journal"
       :unknown_loan(id) => "there's no loan {id} in the journal"
+      :unknown_recall(id) => "there's no recall {id} in the journal"
       :cannot_split(most) => "the open loans can meet a recall of at most {most} shares"
       :exceeds_loan(open) => "the loan has only {open} shares open"
+      :exceeds_recall(outstanding) => "the recall is waiting for only {outstanding} shares"
       :stale => "the shares aren't divided as the balances now call for"
     }
   }
@@ -52,13 +59,14 @@ pub data LoanState { loan: Loan, open: Int, recalled: Int }
 // The shares that a loan still owes on one allocation, which may be 0.
 pub data Unpaid { loan: Text, quantity: Int }
 
-// `outstanding` is what the recall is still waiting for, which is 0 once it's settled. `unpaid` has
-// an item for each allocation, in the same order. It needn't add up to `outstanding`, since a
-// return pays its own loan's allocations but settles the oldest recall.
+// `outstanding` is what the recall is still waiting for, which is 0 once it's all been settled or
+// withdrawn. `unpaid` has an item for each allocation, in the same order. It needn't add up to
+// `outstanding`, since a return pays its own loan's allocations but settles the oldest recall.
 pub data RecallState {
   recall: Recall,
   allocations: List<Allocation>,
   outstanding: Int,
+  withdrawn: Int,
   unpaid: List<Unpaid>,
 }
 
@@ -68,7 +76,9 @@ pub type Book {
   loans: Map<Text, Loan> = Map(),
   recalls: Map<Text, RecallEntry> = Map(),
   returns: Map<Text, ReturnEntry> = Map(),
-  marks: List<Mark> = [empty_mark],  // The book has had each of these in turn.
+  withdrawals: Map<Text, WithdrawalEntry> = Map(),
+  withdrawn: Map<Text, Int> = Map(),  // This has the total for each recall that has any.
+  marks: List<Mark> = [empty_mark],   // The book has had each of these in turn.
 }
   claim @marks.first() == empty_mark
   claim every at, mark in @marks { mark.size == at }
@@ -160,6 +170,13 @@ pub fn Book.settlements(self, id: Str) -> List<Settlement>? {
   (try @returns.get(id)).settlements
 }
 
+// Returns what the withdrawal with this id released.
+pub fn Book.releases(self, id: Str) -> List<Release>? {
+  claim result == @withdrawals.get(id)?.releases
+
+  (try @withdrawals.get(id)).releases
+}
+
 // Returns every loan, open or closed, in the order they were recorded.
 pub fn Book.all_loans(self) -> List<LoanState> {
   claim result.size == @loans.size
@@ -169,7 +186,7 @@ pub fn Book.all_loans(self) -> List<LoanState> {
   @loans.map((id, loan) => state_of_loan(loan, balances.get(id)))
 }
 
-// Returns every recall, outstanding or settled, with the oldest first.
+// Returns every recall, waiting or not, with the oldest first.
 pub fn Book.all_recalls(self) -> List<RecallState> {
   claim result.size == @recalls.size
   claim every at, id in @recalls.keys() { @recall(id) == result[at] }
@@ -179,6 +196,8 @@ pub fn Book.all_recalls(self) -> List<RecallState> {
 }
 
 internal spec fn Book.returned(self, id: Str) -> Return? { @returns.get(id)?.returned }
+
+internal spec fn Book.withdrawal(self, id: Str) -> Withdrawal? { @withdrawals.get(id)?.withdrawal }
 
 // The balances that the lookups report. They're 0 for an id that isn't in the book.
 spec fn Book.open_on(self, id: Str) -> Int {
@@ -201,12 +220,13 @@ fn state_of_loan(loan: Loan, balance: Balance?) -> LoanState {
   LoanState { loan, open: balance?.open else 0, recalled: balance?.recalled else 0 }
 }
 
-// A settled recall isn't waiting.
+// A recall that's all been settled or withdrawn isn't waiting.
 fn Book.state_of_recall(self, entry: RecallEntry, waiting: Outstanding?) -> RecallState {
   RecallState {
     recall: entry.recall,
     allocations: entry.allocations,
     outstanding: waiting?.quantity else 0,
+    withdrawn: @withdrawn.get(entry.recall.id) else 0,
     unpaid: @debts_on(entry.recall).map(debt => Unpaid { loan: debt.loan, quantity: debt.unpaid }),
   }
 }
@@ -329,6 +349,23 @@ internal fn Book.settlements_for(self, returned: Return) -> List<Settlement> fai
   }
 }
 
+internal fn Book.releases_for(self, withdrawal: Withdrawal) -> List<Release> fails Refusal {
+  claim succeeds == @can_withdraw(withdrawal)
+  claim if fails Refusal(why) {
+    is_true_of_id(why, withdrawal.id, withdrawal, @withdrawal(withdrawal.id))
+  }
+
+  if @withdrawals.get(withdrawal.id) is some(entry) {
+    fail id_taken(withdrawal.id, withdrawal, entry.withdrawal)
+  }
+
+  split = @recalls.get(withdrawal.recall) else fail :unknown_recall(withdrawal.recall)
+  waiting = @outstanding(split.recall.security).first_where(it => it.recall == withdrawal.recall)
+  outstanding = waiting?.quantity else 0
+  if withdrawal.quantity > outstanding { fail :exceeds_recall(outstanding) }
+  @positions[split.recall.security].releases_for(withdrawal)
+}
+
 // Fails unless `entry` is just what the rules give for the book as it stands.
 internal fn Book.check(self, entry: Entry) fails Refusal {
   claim if succeeds { @is_lawful(entry) }
@@ -343,6 +380,7 @@ internal fn Book.check(self, entry: Entry) fails Refusal {
     :returned(receipt) => if receipt.settlements != @settlements_for(receipt.returned) {
       fail :stale
     }
+    :withdrawal(notice) => if notice.releases != @releases_for(notice.withdrawal) { fail :stale }
   }
 }
 
@@ -352,6 +390,8 @@ internal spec fn Book.accepts(self, entry: Entry) -> Bool {
     :recall(split) => @allocations_for(split.recall) returns parts and parts == split.allocations
     :returned(receipt) =>
       @settlements_for(receipt.returned) returns parts and parts == receipt.settlements
+    :withdrawal(notice) =>
+      @releases_for(notice.withdrawal) returns parts and parts == notice.releases
   }
 }
 
@@ -362,16 +402,20 @@ internal spec fn Book.is_true_of_id_in(self, why: Refusal, entry: Entry) -> Bool
       is_true_of_id(why, recall.id, recall, @recalls.get(recall.id)?.recall)
     :returned(ReturnEntry { returned, .. }) =>
       is_true_of_id(why, returned.id, returned, @returned(returned.id))
+    :withdrawal(WithdrawalEntry { withdrawal, .. }) =>
+      is_true_of_id(why, withdrawal.id, withdrawal, @withdrawal(withdrawal.id))
   }
 }
 
-// Whether `entry` keeps rules 1 to 5 and 9 of NOTES.md.
+// Whether `entry` keeps rules 1 to 5, 9 and 13 of NOTES.md.
 internal spec fn Book.is_lawful(self, entry: Entry) -> Bool {
   match entry {
     :loan(_) => true
     :recall(RecallEntry { recall, allocations }) =>
       is_lawful(allocations, @balances(recall.security), recall.quantity, recall.lot_size)
     :returned(ReturnEntry { returned, settlements }) => @is_lawful_return(returned, settlements)
+    :withdrawal(WithdrawalEntry { withdrawal, releases }) =>
+      releases.sum(part => part.quantity) == withdrawal.quantity
   }
 }
 
@@ -389,6 +433,10 @@ internal spec fn Book.can_take_back(self, returned: Return) -> Bool {
   not @returns.has(returned.id) and returned.quantity <= @open_on(returned.loan)
 }
 
+internal spec fn Book.can_withdraw(self, withdrawal: Withdrawal) -> Bool {
+  not @withdrawals.has(withdrawal.id) and withdrawal.quantity <= @due_to(withdrawal.recall)
+}
+
 // Whether this is the book `was` with `entry` added, and no other change to what the lookups
 // report.
 internal spec fn Book.follows(self, was: Book, entry: Entry) -> Bool {
@@ -396,6 +444,7 @@ internal spec fn Book.follows(self, was: Book, entry: Entry) -> Bool {
     :loan(loan) => @follows_loan(was, loan)
     :recall(split) => @follows_recall(was, split)
     :returned(receipt) => @follows_return(was, receipt)
+    :withdrawal(notice) => @follows_withdrawal(was, notice)
   }
 }
 
@@ -448,6 +497,22 @@ spec fn Book.follows_return(self, was: Book, receipt: ReturnEntry) -> Bool {
     }
 }
 
+// A withdrawal comes off its own recall, and off what the released loans owe.
+spec fn Book.follows_withdrawal(self, was: Book, notice: WithdrawalEntry) -> Bool {
+  withdrawal = notice.withdrawal
+  not was.withdrawals.has(withdrawal.id)
+    and identical(@loans, was.loans)
+    and identical(@recalls, was.recalls)
+    and identical(@returns, was.returns)
+    and every id: Text {
+      off = if id == withdrawal.recall { withdrawal.quantity } else { 0 }
+      @withdrawals.get(id) == (if id == withdrawal.id { notice } else { was.withdrawals.get(id) })
+        and @open_on(id) == was.open_on(id)
+        and @recalled_on(id) == was.recalled_on(id) - released_to(id, notice.releases)
+        and @due_to(id) == was.due_to(id) - off
+    }
+}
+
 internal fn Book.apply(edit self, entry: Entry) fails Refusal {
   claim succeeds == (old self).accepts(entry)
   claim never panics
@@ -477,6 +542,7 @@ internal fn Book.apply(edit self, entry: Entry) fails Refusal {
     :loan(loan) => @apply_loan(loan)
     :recall(split) => @apply_recall(split)
     :returned(receipt) => @apply_return(receipt)
+    :withdrawal(notice) => @apply_withdrawal(notice)
   }
 
   @marks.push(@mark().followed_by(entry))
@@ -527,4 +593,16 @@ fn Book.apply_return(edit self, receipt: ReturnEntry) {
   }
 
   @returns[receipt.returned.id] = receipt
+}
+
+fn Book.apply_withdrawal(edit self, notice: WithdrawalEntry) {
+  proved require @releases_for(notice.withdrawal) returns releases and releases == notice.releases
+
+  claim @follows_withdrawal(old self, notice)
+
+  withdrawal = notice.withdrawal
+  security = @recalls[withdrawal.recall].recall.security
+  @positions[security].add_withdrawal(withdrawal)
+  @withdrawn.get_or_insert(withdrawal.recall, 0) += withdrawal.quantity
+  @withdrawals[withdrawal.id] = notice
 }

@@ -37,7 +37,8 @@ test "a closed loan and a settled recall can still be looked up, and their ids s
   allocations: List<Allocation> = [Allocation { loan: "a", quantity: 100 }]
   expect book.loan("a") == LoanState { loan, open: 0, recalled: 0 }
   unpaid: List<Unpaid> = [Unpaid { loan: "a", quantity: 0 }]
-  expect book.recall("R1") == RecallState { recall, allocations, outstanding: 0, unpaid }
+  expect book.recall("R1")
+    == RecallState { recall, allocations, outstanding: 0, withdrawn: 0, unpaid }
   expect book.settlements("T1") is some(parts)
     and parts == [Settlement { recall: "R1", quantity: 100 }]
   expect book.loan("b") is none and book.recall("R2") is none and book.settlements("T2") is none
@@ -84,6 +85,8 @@ test "a refusal says why" {
   expect "{Refusal.unknown_loan("L2")}" == "there's no loan L2 in the journal"
   expect "{Refusal.cannot_split(200)}" == "the open loans can meet a recall of at most 200 shares"
   expect "{Refusal.exceeds_loan(50)}" == "the loan has only 50 shares open"
+  expect "{Refusal.unknown_recall("R9")}" == "there's no recall R9 in the journal"
+  expect "{Refusal.exceeds_recall(50)}" == "the recall is waiting for only 50 shares"
 }
 
 // Returns a book with `done` loans that were recalled and returned, and then `live` loans that each

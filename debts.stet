@@ -36,6 +36,11 @@ pub spec fn owed_by(loan: Str, debts: [Debt]) -> Int {
   debts.sum(debt => if debt.loan == loan { debt.unpaid } else { 0 })
 }
 
+// All that `releases` let one loan off.
+pub spec fn released_to(loan: Str, releases: [Release]) -> Int {
+  releases.sum(part => if part.loan == loan { part.quantity } else { 0 })
+}
+
 pub fn Debts.new() -> Debts { Debts {} }
 
 // Returns a recall's debts, in the order of its allocations.

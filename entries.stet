@@ -34,5 +34,13 @@ pub data RecallEntry { recall: Recall, allocations: List<Allocation> }
 // The settlements have the oldest recall first. They leave out any shares that weren't recalled.
 pub data ReturnEntry { returned: Return, settlements: List<Settlement> }
 
-pub type Entry = loan(Loan) | recall(RecallEntry) | returned(ReturnEntry)
+// The releases have the newest allocation first.
+pub data WithdrawalEntry { withdrawal: Withdrawal, releases: List<Release> }
+
+pub type Entry =
+  | loan(Loan)
+  | recall(RecallEntry)
+  | returned(ReturnEntry)
+  | withdrawal(WithdrawalEntry)
+
 pub Entry is Json { tag = :member("type") }

@@ -1,5 +1,5 @@
 // Splits a securities lender's recalls across its open loans, and keeps a journal of the loans,
-// recalls and returns in a folder that the caller hands over.
+// recalls, returns and withdrawals in a folder that the caller hands over.
 //
 // A call that fails with a Refusal or Damage has recorded nothing. One that fails with an io.Error
 // may have, so make the same call again: `:duplicate_id` then says that it had, and `:id_clash`
@@ -23,9 +23,12 @@ pub type Recall = entries.Recall
 pub type Allocation = entries.Allocation
 pub type Return = entries.Return
 pub type Settlement = entries.Settlement
+pub type Withdrawal = entries.Withdrawal
+pub type Release = entries.Release
 pub type Entry = entries.Entry
 pub type RecallEntry = entries.RecallEntry
 pub type ReturnEntry = entries.ReturnEntry
+pub type WithdrawalEntry = entries.WithdrawalEntry
 
 pub type Book = books.Book
 pub type LoanState = books.LoanState
@@ -243,6 +246,7 @@ pub fn Journal.commit(edit self, take split: Split) fails Refusal | Damage | io.
       recall: entry.recall,
       allocations: entry.allocations,
       outstanding: entry.recall.quantity,
+      withdrawn: 0,
       unpaid: entry.allocations.map(part => Unpaid { loan: part.loan, quantity: part.quantity }),
     }
   }
@@ -283,6 +287,30 @@ pub fn Journal.record_return(edit self, returned: Return) -> List<Settlement>
   settlements = @book.settlements_for(returned)
   @add(:returned(ReturnEntry { returned, settlements }))
   settlements
+}
+
+// Calls off some or all of what a recall is still waiting for, and says which loans no longer owe
+// those shares, with the newest allocation first. Some may be on earlier recalls.
+pub fn Journal.record_withdrawal(edit self, withdrawal: Withdrawal) -> List<Release>
+    fails Refusal | Damage | io.Error uses files {
+  claim never uses files except [files.read, entry_files.make_durable, Journal.add]
+  claim before Journal.add(_, _) { Journal.refresh returned _ }
+  claim if succeeds {
+    @has_recorded(:withdrawal(WithdrawalEntry { withdrawal, releases: result }))
+  }
+
+  claim if succeeds { @book.releases(withdrawal.id) == result }
+  claim if fails Refusal(_) { not @book.can_withdraw(withdrawal) }
+  claim if fails Refusal(why) {
+    is_true_of_id(why, withdrawal.id, withdrawal, @book.withdrawal(withdrawal.id))
+  }
+
+  claim if fails Refusal(_) or fails Damage(_) { entry_files.save never called }
+
+  @refresh()
+  releases = @book.releases_for(withdrawal)
+  @add(:withdrawal(WithdrawalEntry { withdrawal, releases }))
+  releases
 }
 
 // Whether this call saved `entry`, which was lawful for the book as it then stood, and is the last

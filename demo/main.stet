@@ -3,7 +3,7 @@
 
 import grants
 import io
-import recalls { Entry, Journal, Loan, Recall, Return }
+import recalls { Entry, Journal, Loan, Recall, Return, Withdrawal }
 import time { Date }
 
 fn run_desk(take folder: grants.Writable) {
@@ -27,6 +27,11 @@ fn run_desk(take folder: grants.Writable) {
 
   _ = journal.record_return(Return { id: "T1", loan: "L2", quantity: 150 })
   _ = journal.record_return(Return { id: "T2", loan: "L1", quantity: 200 })
+
+  // Part of the sale behind R3 falls through.
+  for part in journal.record_withdrawal(Withdrawal { id: "W1", recall: "R3", quantity: 50 }) {
+    Console.print("{part.loan} is released from {part.quantity} of {part.recall}")
+  }
 }
 
 fn describe(entry: Entry) -> Text {
@@ -39,6 +44,11 @@ fn describe(entry: Entry) -> Text {
     :returned(receipt) => {
       parts = receipt.settlements.map(part => "{part.quantity} of {part.recall}")
       "{receipt.returned.id} settles {parts.join(", ")}"
+    }
+    :withdrawal(notice) => {
+      withdrawal = notice.withdrawal
+      parts = notice.releases.map(part => "{part.quantity} of {part.recall} on {part.loan}")
+      "{withdrawal.id} withdraws from {withdrawal.recall}, and releases {parts.join(", ")}"
     }
   }
 }

@@ -4,7 +4,7 @@
 
 import grants
 import random
-import recalls { Book, Journal, Loan, LoanState, Mark, Recall, Refusal, Return, Unpaid }
+import recalls { Book, Journal, Loan, LoanState, Mark, Recall, Refusal, Return, Unpaid, Withdrawal }
 import system { FakeDisk }
 import time { Date }
 
@@ -14,13 +14,13 @@ with Fs, Disk, FileInfo, FileControl = FakeDisk.new()
 data ModelLoan { loan: Loan, shares: List<Bool> }
 
 // `givers` has each loan that the recall asked for shares.
-data ModelRecall { recall: Recall, givers: List<Text> }
+data ModelRecall { recall: Recall, givers: List<Text>, withdrawn: Int = 0 }
 
 // One share that a loan was asked for.
 data Asked { recall: Text, loan: Text }
 
 // What a caller sends, in the journal's own quantities.
-type Request = loan(Loan) | recall(Recall) | returned(Return)
+type Request = loan(Loan) | recall(Recall) | returned(Return) | withdrawal(Withdrawal)
 
 // `waiting` has a security and a recall's id for each share that's due, with the oldest first.
 // `unpaid` has each share that a loan still owes, in the order they were asked for.
@@ -82,6 +82,32 @@ fn Model.give_back(edit self, returned: Return) -> List<Text>? {
   takers
 }
 
+// Returns each share that's released, or none if the withdrawal has to be refused.
+fn Model.withdraw(edit self, withdrawal: Withdrawal) -> List<Asked>? {
+  if withdrawal.quantity > @waiting.count(due => due.1 == withdrawal.recall) { return none }
+
+  at = try @recalls.find_where(made => made.recall.id == withdrawal.recall)
+  security = @recalls[at].recall.security
+  reached =
+    @recalls[..at + 1].filter(made => made.recall.security == security).map(made => made.recall.id)
+
+  var released = List<Asked>()
+  for _ in 0..withdrawal.quantity {
+    due = @waiting.find_where(due => due.1 == withdrawal.recall) else panic("enough are due")
+    _ = @waiting.remove(due)
+    @recalls[at].withdrawn += 1
+
+    newest = @unpaid.find_last_where(asked => reached.has(asked.recall)) else panic("one is unpaid")
+    asked = @unpaid.remove(newest)
+    giver = @loans.find_where(held => held.loan.id == asked.loan) else panic("a giver is a loan")
+    share = @loans[giver].shares.find(true) else panic("the giver owes a share")
+    @loans[giver].shares[share] = false
+    released.push(asked)
+  }
+
+  released
+}
+
 type Security = acme | zinc
 type Few = Int where 1 <= it <= 12
 type Day = Int where 1 <= it <= 3
@@ -94,6 +120,7 @@ type Step =
   | recall(Security, Few, LotSize)
   | recall_and_cancel(Security, Few, LotSize)
   | give_back(u8, Few)
+  | withdraw(u8, Few)
   | send_again(u8, Field)
   | reopen
   | change_writer
@@ -156,6 +183,21 @@ fn try_return(edit journal: Journal, edit model: Model, scale: Scale, returned: 
   model.recorded.push(:returned(scaled))
 }
 
+fn try_withdrawal(edit journal: Journal, edit model: Model, scale: Scale, withdrawal: Withdrawal) {
+  expected = model.withdraw(withdrawal)
+  scaled = Withdrawal { ..withdrawal, quantity: withdrawal.quantity * scale }
+  releases = journal.record_withdrawal(scaled) catch :exceeds_recall(outstanding) {
+    expect expected is none and journal.book.recall(withdrawal.recall)?.outstanding == outstanding
+    return
+  }
+
+  expect expected is some(shares)
+    and releases.map(part => (part.recall, part.loan, part.quantity))
+      == shares.chunks_by(asked => asked).map(run => (run[0].recall, run[0].loan, run.size * scale))
+  expect journal.book.releases(withdrawal.id) == releases
+  model.recorded.push(:withdrawal(scaled))
+}
+
 // Changes one field other than the id, or none if the request doesn't have that many.
 fn Request.with_change(self, field: Field) -> Request {
   match (self, field) {
@@ -168,6 +210,8 @@ fn Request.with_change(self, field: Field) -> Request {
     (:recall(recall), 2) => :recall(Recall { ..recall, lot_size: recall.lot_size + 1 })
     (:returned(returned), 0) => :returned(Return { ..returned, loan: "other" })
     (:returned(returned), 1) => :returned(Return { ..returned, quantity: returned.quantity + 1 })
+    (:withdrawal(sent), 0) => :withdrawal(Withdrawal { ..sent, recall: "other" })
+    (:withdrawal(sent), 1) => :withdrawal(Withdrawal { ..sent, quantity: sent.quantity + 1 })
     else => self
   }
 }
@@ -179,6 +223,7 @@ fn send_again(edit journal: Journal, model: Model, request: Request) {
       :loan(loan) => journal.record_loan(loan)
       :recall(recall) => journal.split(recall).cancel()
       :returned(returned) => _ = journal.record_return(returned)
+      :withdrawal(withdrawal) => _ = journal.record_withdrawal(withdrawal)
     }
   } catch Refusal(why) {
     expect if model.recorded.has(request) { why is :duplicate_id(_) } else { why is :id_clash(_) }
@@ -201,6 +246,7 @@ fn expect_same_state(book: Book, model: Model, scale: Scale) {
   for at, state in states {
     id = state.recall.id
     expect state.outstanding == model.waiting.count(due => due.1 == id) * scale
+    expect state.withdrawn == model.recalls[at].withdrawn * scale
     expect state.unpaid == model.recalls[at].givers.map(loan => Unpaid {
       loan,
       quantity: model.unpaid.count(asked => asked.recall == id and asked.loan == loan) * scale,
@@ -237,6 +283,18 @@ fn compare(steps: [Step], scale: Scale) {
         loan = model.loans[Int(choice) % model.loans.size].loan.id
         try_return(edit journal, edit model, scale, Return { id, loan, quantity })
       }
+      // Most old recalls wait for nothing, so this picks one of the newest.
+      :withdraw(choice, quantity) => if model.recalls.is_empty() {
+        expect journal.record_withdrawal(Withdrawal {
+          id,
+          recall: "R",
+          quantity,
+        }) fails :unknown_recall("R")
+      } else {
+        newest = model.recalls.last_items(8)
+        recall = newest[Int(choice) % newest.size].recall.id
+        try_withdrawal(edit journal, edit model, scale, Withdrawal { id, recall, quantity })
+      }
       :reopen => journal = Journal.open(grants.fake_folder())
       :change_writer => {
         swap(edit journal, edit other)
@@ -261,6 +319,7 @@ test "the journal agrees with the model" (steps: List<Step>, scale: Scale) { com
 // Generated lists are mostly too short to build up a queue of recalls.
 test "the journal agrees with the model over a long history" {
   var rng = random.new(each(1, 2, 3)), steps = List<Step>()
+  withdraws = each(false, true)
   for _ in 0..420 {
     security = Security.all[rng.below(2)]
     steps.push(match rng.below(21) {
@@ -273,7 +332,30 @@ test "the journal agrees with the model over a long history" {
     })
 
     if rng.below(4) == 0 { steps.push(:send_again(u8(rng.below(256)), rng.below(6))) }
+    if withdraws and rng.below(3) == 0 {
+      steps.push(:withdraw(u8(rng.below(256)), 1 + rng.below(6)))
+    }
   }
 
   compare(steps, each(1, 2_500, 1_000_000_000_000))
+}
+
+// With many recalls waiting on a few loans, returns settle recalls that other loans were asked for,
+// so withdrawals often have to reach back.
+test "the journal agrees with the model when a few loans have a long queue" (seed: u32) {
+  var rng = random.new(Int(seed)), steps = List<Step>()
+  for _ in 0..5 { steps.push(:lend(:acme, 1 + rng.below(3), 12)) }
+  for _ in 0..8 {
+    steps.push(:recall(:acme, 1 + rng.below(12), 1 + rng.below(4)))
+  }
+
+  for _ in 0..16 {
+    steps.push(match rng.below(5) {
+      0 => :recall(:acme, 1 + rng.below(12), 1 + rng.below(4))
+      1 | 2 => :give_back(u8(rng.below(5)), 1 + rng.below(6))
+      else => :withdraw(u8(rng.below(256)), 1 + rng.below(6))
+    })
+  }
+
+  compare(steps, 1)
 }

@@ -2,7 +2,7 @@
 
 import grants
 import io
-import recalls { Journal, Quantity, Refusal, Return }
+import recalls { Journal, Quantity, Refusal, Return, Withdrawal }
 import sim
 import system { FakeDisk }
 import tasks
@@ -10,7 +10,7 @@ import ../samples { loan_of, recall_of }
 
 with Fs, Disk, FileInfo, FileControl = FakeDisk.new()
 
-const steps = 4
+const steps = 5
 
 fn reopen() -> Journal { Journal.open(grants.fake_folder()) }
 
@@ -26,7 +26,8 @@ fn take_step(edit journal: Journal, step: Int) {
       0 => journal.record_loan(loan_of("a", 1, 250))
       1 => journal.record_loan(loan_of("b", 2, 300))
       2 => commit_recall(edit journal, "R1", 330)
-      else => _ = journal.record_return(Return { id: "T1", loan: "a", quantity: 50 })
+      3 => _ = journal.record_return(Return { id: "T1", loan: "a", quantity: 50 })
+      else => _ = journal.record_withdrawal(Withdrawal { id: "W1", recall: "R1", quantity: 140 })
     }
   } catch :duplicate_id(_) {}
 }
@@ -40,13 +41,14 @@ fn expect_every_step_once() {
   journal = reopen()
   expect journal.book.size() == steps
   expect journal.book.all_loans().map(state => (state.open, state.recalled))
-    == [(200, 150), (300, 130)]
-  expect journal.book.all_recalls().map(state => state.outstanding) == [280]
+    == [(200, 140), (300, 0)]
+  expect journal.book.all_recalls().map(state => (state.outstanding, state.withdrawn))
+    == [(140, 140)]
 }
 
 test "a power cut at any point keeps what was acknowledged, and at most one entry more" {
   var journal = reopen(), acknowledged = 0
-  changes = each(0..30)
+  changes = each(0..38)
   Fs.garbles_torn_writes = true
   Fs.power_loss_after = changes
 
@@ -56,7 +58,7 @@ test "a power cut at any point keeps what was acknowledged, and at most one entr
   }
 
   expect journal.book.size() == acknowledged
-  expect changes < 29 or acknowledged == steps  // So the cuts cover the whole run.
+  expect changes < 37 or acknowledged == steps  // So the cuts cover the whole run.
 
   Disk.restart(each(0..6))
   expect acknowledged <= reopen().book.size() <= acknowledged + 1
@@ -67,7 +69,7 @@ test "a power cut at any point keeps what was acknowledged, and at most one entr
 
 test "a call that met a disk error can be made again, and then survives a power cut" {
   var journal = reopen()
-  calls = each(0..350)
+  calls = each(0..440)
   reopens = each(false, true)
   Fs.failing_calls = [calls]
 
@@ -78,7 +80,7 @@ test "a call that met a disk error can be made again, and then survives a power 
     }
   }
 
-  expect calls < 349 or not Fs.failing_calls.is_empty()  // So the errors cover the whole run.
+  expect calls < 439 or not Fs.failing_calls.is_empty()  // So the errors cover the whole run.
 
   Fs.failing_calls = []
   Disk.restart(0)
@@ -175,4 +177,43 @@ test "writers that act at the same time pass each other's marks" {
 
   for mark in marks { journal.check_mark(mark) }
   expect marks.has(journal.book.mark())
+}
+
+// Returns the shares that were released, or 0 if the recall waits for too few.
+fn withdraw_until_decided(withdrawal: Withdrawal) -> Int {
+  var journal = reopen()
+  loop {
+    releases = journal.record_withdrawal(withdrawal) catch failure {
+      match failure {
+        io.Error { reason: :busy, .. } => {
+          _ = Timer.sleep(1ms)
+          continue
+        }
+        Refusal(:exceeds_recall(30)) => return 0
+        else => fail failure
+      }
+    }
+
+    expect reopen().book.releases(withdrawal.id) == releases
+    return releases.sum(part => part.quantity)
+  }
+}
+
+test "writers that race to withdraw one recall never release more than it waits for" {
+  var journal = reopen()
+  for step in 0..3 { take_step(edit journal, step) }
+
+  released = simulate(only: [], () => tasks.map_index(3, writer => {
+    withdraw_until_decided(Withdrawal { id: "W{writer}", recall: "R1", quantity: 150 })
+  }))
+
+  expect released.sorted() == [0, 150, 150]
+
+  book = reopen().book
+  for writer, quantity in released {
+    expect (book.releases("W{writer}") is none) == (quantity == 0)
+  }
+
+  expect book.all_loans().map(state => state.recalled) == [30, 0]
+  expect book.all_recalls().map(state => (state.outstanding, state.withdrawn)) == [(30, 300)]
 }

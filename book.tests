@@ -8,6 +8,10 @@ fn Book.add_return(edit self, returned: Return) {
   @apply(:returned(ReturnEntry { returned, settlements: @settlements_for(returned) }))
 }
 
+fn Book.add_withdrawal(edit self, withdrawal: Withdrawal) {
+  @apply(:withdrawal(WithdrawalEntry { withdrawal, releases: @releases_for(withdrawal) }))
+}
+
 fn book_of(loans: [Loan]) -> Book {
   var book = Book.new()
   for loan in loans { book.apply(:loan(loan)) }
@@ -108,4 +112,36 @@ test "the lists have closed loans and settled recalls too" {
   book = long_history(2, 1)
   expect book.all_loans().map(state => state.open) == [0, 0, 100]
   expect book.all_recalls().map(state => state.outstanding) == [0, 0, 100]
+}
+
+// Returns a book whose first allocation is unpaid. Then come `done` that were released in full and
+// `done` that were paid in full, and only the last of those recalls is waiting.
+// test/history_cost.sh uses this and `later_calls` too.
+fn late_borrower(done: Int) -> Book {
+  var book = book_of([loan_of("late", 1, 100), loan_of("busy", 2, 1_000_000_000)])
+  book.add_recall(recall_of("first", 100))
+  for n in 0..done {
+    book.add_recall(recall_of("released {n}", 100))
+    book.add_withdrawal(Withdrawal { id: "W{n}", recall: "released {n}", quantity: 100 })
+  }
+
+  for n in reverse 0..done {
+    book.add_recall(recall_of("paid {n}", 100))
+    book.add_return(Return { id: "T{n}", loan: "busy", quantity: 100 })
+  }
+
+  book
+}
+
+// Makes each kind of call, and returns what the first recall then has unpaid.
+fn later_calls(take book: Book) -> List<Unpaid>? {
+  book.add_withdrawal(Withdrawal { id: "W", recall: "paid 0", quantity: 30 })
+  book.add_recall(recall_of("last", 100))
+  book.add_return(Return { id: "T", loan: "busy", quantity: 100 })
+  book.recall("first")?.unpaid
+}
+
+test "a withdrawal reaches back past the allocations that are paid or released" {
+  expect later_calls(late_borrower(600)) is some(unpaid)
+    and unpaid == [Unpaid { loan: "late", quantity: 70 }]
 }

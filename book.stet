@@ -1,13 +1,13 @@
 // The state that a journal's entries add up to. New entries and replayed ones take the same path.
 
-import ./debts { Debt, released_to }
+import ./debts { Debt, Debts, released_to, releases_from }
 import ./entries {
   Allocation, Entry, Loan, Recall, RecallEntry, Release, Return, ReturnEntry, Settlement,
   Withdrawal, WithdrawalEntry,
 }
 import ./marks { Mark, empty_mark }
 import ./position { Excess, Position }
-import ./settling { Outstanding, due_to, given_to, is_oldest_first, spares_newer }
+import ./settling { Outstanding, due_to, given_to, is_oldest_first, is_withdrawn, spares_newer }
 import ./splitting {
   Balance, Shortfall, allocate, asked_of, can_meet, is_lawful, is_most, open_on, recalled_on,
 }
@@ -88,10 +88,6 @@ pub type Book {
     every id, loan in @loans { open_on(id, position.loans) <= loan.quantity }
   }
 
-  claim every _, position in @positions {
-    every id, entry in @recalls { due_to(id, position.recalls) <= entry.recall.quantity }
-  }
-
   // A balance is kept under its own loan's security and date, which decide when it's recalled.
   claim every security, position in @positions {
     every balance in position.loans {
@@ -106,6 +102,32 @@ pub type Book {
       @recalls.get(waiting.recall) is some(entry) and entry.recall.security == security
     }
   }
+
+  // A recall's debts are its allocations.
+  claim every _, position in @positions {
+    every id: Text { @recalls.has(id) or not position.debts.has(id) }
+  }
+
+  claim every id, entry in @recalls {
+    @positions.get(entry.recall.security) is some(position)
+      and position.debts.fits(id, entry.allocations)
+  }
+
+  // Every share of a recall is settled, withdrawn or still awaited.
+  claim every id, quantity in @withdrawn { @recalls.has(id) and quantity > 0 }
+  claim every id: Text { @recalls.has(id) or settled_on(id, @returns) == 0 }
+  claim every id, entry in @recalls {
+    @positions.get(entry.recall.security) is some(position)
+      and settled_on(id, @returns) + (@withdrawn.get(id) else 0) + due_to(id, position.recalls)
+        == entry.recall.quantity
+  }
+
+// All that `returns` have settled of one recall.
+spec fn settled_on(recall: Str, returns: Map<Text, ReturnEntry>) -> Int {
+  claim result >= 0
+
+  returns.values().sum(receipt => given_to(recall, receipt.settlements))
+}
 
 internal fn Book.new() -> Book { Book {} }
 
@@ -152,12 +174,24 @@ pub fn Book.recall(self, id: Str) -> RecallState? {
       and state.recall == entry.recall
       and state.allocations == entry.allocations
       and state.outstanding == @due_to(id)
+      and state.withdrawn == @withdrawn_from(id)
+      and state.unpaid
+        == @debts_on(entry.recall).map(debt => Unpaid { loan: debt.loan, quantity: debt.unpaid })
   } else {
     result is none
   }
 
   // A recall never waits for more than it asked for.
   claim if result is some(state) { 0 <= state.outstanding <= state.recall.quantity }
+  claim if result is some(state) {
+    settled_on(id, @returns) + state.withdrawn + state.outstanding == state.recall.quantity
+  }
+
+  claim if result is some(state) {
+    state.unpaid.size == state.allocations.size and every at, part in state.allocations {
+      state.unpaid[at].loan == part.loan and 0 <= state.unpaid[at].quantity <= part.quantity
+    }
+  }
 
   entry = try @recalls.get(id)
   @state_of_recall(entry, @outstanding(entry.recall.security).first_where(it => it.recall == id))
@@ -215,6 +249,12 @@ spec fn Book.due_to(self, id: Str) -> Int {
   due_to(id, @outstanding(entry.recall.security))
 }
 
+spec fn Book.withdrawn_from(self, id: Str) -> Int { @withdrawn.get(id) else 0 }
+
+spec fn Book.debts(self, security: Str) -> Debts {
+  @positions.get(security)?.debts else Debts.new()
+}
+
 // A closed loan has no balance.
 fn state_of_loan(loan: Loan, balance: Balance?) -> LoanState {
   LoanState { loan, open: balance?.open else 0, recalled: balance?.recalled else 0 }
@@ -239,7 +279,7 @@ fn Book.balances_by_id(self) -> Map<Text, Balance> {
   }
 
   var balances = Map<Text, Balance>()
-  for _, position in @positions {
+  for security, position in @positions {
     invariant every id, loan in @loans {
       balances.get(id)
         == if _rest.has(loan.security) {
@@ -247,6 +287,10 @@ fn Book.balances_by_id(self) -> Map<Text, Balance> {
         } else {
           @balances(loan.security).first_where(balance => balance.loan == id)
         }
+    }
+
+    prove every id, loan in @loans {
+      loan.security == security or position.loans.first_where(it => it.loan == id) is none
     }
 
     spec before = balances
@@ -351,6 +395,12 @@ internal fn Book.settlements_for(self, returned: Return) -> List<Settlement> fai
 
 internal fn Book.releases_for(self, withdrawal: Withdrawal) -> List<Release> fails Refusal {
   claim succeeds == @can_withdraw(withdrawal)
+  claim if succeeds { @is_lawful_withdrawal(withdrawal, result) }
+  claim if fails :unknown_recall(id) { id == withdrawal.recall and not @recalls.has(id) }
+  claim if fails :exceeds_recall(outstanding) {
+    @recalls.has(withdrawal.recall) and outstanding == @due_to(withdrawal.recall)
+  }
+
   claim if fails Refusal(why) {
     is_true_of_id(why, withdrawal.id, withdrawal, @withdrawal(withdrawal.id))
   }
@@ -415,7 +465,7 @@ internal spec fn Book.is_lawful(self, entry: Entry) -> Bool {
       is_lawful(allocations, @balances(recall.security), recall.quantity, recall.lot_size)
     :returned(ReturnEntry { returned, settlements }) => @is_lawful_return(returned, settlements)
     :withdrawal(WithdrawalEntry { withdrawal, releases }) =>
-      releases.sum(part => part.quantity) == withdrawal.quantity
+      @is_lawful_withdrawal(withdrawal, releases)
   }
 }
 
@@ -427,6 +477,16 @@ spec fn Book.is_lawful_return(self, returned: Return, settlements: [Settlement])
     and is_oldest_first(settlements, @outstanding(loan.security))
     and settlements.sum(part => part.quantity)
       == min(returned.quantity, @recalled_on(returned.loan))
+}
+
+// Whether the releases work back from the recall's last allocation, and add up to the withdrawal.
+spec fn Book.is_lawful_withdrawal(self, withdrawal: Withdrawal, releases: [Release]) -> Bool {
+  split = @recalls.get(withdrawal.recall) else return false
+  debts = @debts(split.recall.security)
+  withdrawal.quantity <= @due_to(withdrawal.recall)
+    and releases == releases_from(debts.all[..debts.end_of(withdrawal.recall)], withdrawal.quantity)
+    and releases.sum(part => part.quantity) == withdrawal.quantity
+    and every part in releases { part.quantity >= 1 }
 }
 
 internal spec fn Book.can_take_back(self, returned: Return) -> Bool {
@@ -452,6 +512,8 @@ internal spec fn Book.follows(self, was: Book, entry: Entry) -> Bool {
 spec fn Book.follows_loan(self, was: Book, loan: Loan) -> Bool {
   not was.loans.has(loan.id)
     and every security: Text { @outstanding(security) == was.outstanding(security) }
+    and every security: Text { identical(@debts(security), was.debts(security)) }
+    and @keeps_withdrawals(was)
     and identical(@recalls, was.recalls)
     and identical(@returns, was.returns)
     and every id: Text {
@@ -469,9 +531,10 @@ spec fn Book.follows_recall(self, was: Book, split: RecallEntry) -> Bool {
   waiting = Outstanding { recall: recall.id, quantity: recall.quantity }
   not was.recalls.has(recall.id)
     and @outstanding(recall.security) == was.outstanding(recall.security) + [waiting]
-    and every other: Text {
-      other == recall.security or @outstanding(other) == was.outstanding(other)
-    }
+    and @debts(recall.security)
+      .follows_recall(was.debts(recall.security), recall.id, split.allocations)
+    and @keeps_other_securities(was, recall.security)
+    and @keeps_withdrawals(was)
     and identical(@loans, was.loans)
     and identical(@returns, was.returns)
     and every id: Text {
@@ -485,7 +548,11 @@ spec fn Book.follows_recall(self, was: Book, split: RecallEntry) -> Bool {
 // A return comes off its own loan, recalled shares first, and off the recalls that it settled.
 spec fn Book.follows_return(self, was: Book, receipt: ReturnEntry) -> Bool {
   returned = receipt.returned
+  security = was.loans.get(returned.loan)?.security else return false
   not was.returns.has(returned.id)
+    and @debts(security).follows_return(was.debts(security), returned.loan)
+    and @keeps_other_securities(was, security)
+    and @keeps_withdrawals(was)
     and identical(@loans, was.loans)
     and identical(@recalls, was.recalls)
     and every id: Text {
@@ -500,7 +567,14 @@ spec fn Book.follows_return(self, was: Book, receipt: ReturnEntry) -> Bool {
 // A withdrawal comes off its own recall, and off what the released loans owe.
 spec fn Book.follows_withdrawal(self, was: Book, notice: WithdrawalEntry) -> Bool {
   withdrawal = notice.withdrawal
+  security = was.recalls.get(withdrawal.recall)?.recall.security else return false
   not was.withdrawals.has(withdrawal.id)
+    and any at, waiting in was.outstanding(security) {
+      waiting.recall == withdrawal.recall
+        and is_withdrawn(was.outstanding(security), @outstanding(security), at, withdrawal.quantity)
+    }
+    and @debts(security).follows_withdrawal(was.debts(security), withdrawal.recall)
+    and @keeps_other_securities(was, security)
     and identical(@loans, was.loans)
     and identical(@recalls, was.recalls)
     and identical(@returns, was.returns)
@@ -510,7 +584,20 @@ spec fn Book.follows_withdrawal(self, was: Book, notice: WithdrawalEntry) -> Boo
         and @open_on(id) == was.open_on(id)
         and @recalled_on(id) == was.recalled_on(id) - released_to(id, notice.releases)
         and @due_to(id) == was.due_to(id) - off
+        and @withdrawn_from(id) == was.withdrawn_from(id) + off
     }
+}
+
+spec fn Book.keeps_other_securities(self, was: Book, security: Str) -> Bool {
+  every other: Text {
+    other == security
+      or (@outstanding(other) == was.outstanding(other)
+        and identical(@debts(other), was.debts(other)))
+  }
+}
+
+spec fn Book.keeps_withdrawals(self, was: Book) -> Bool {
+  identical(@withdrawals, was.withdrawals) and identical(@withdrawn, was.withdrawn)
 }
 
 internal fn Book.apply(edit self, entry: Entry) fails Refusal {
@@ -568,6 +655,8 @@ fn Book.apply_recall(edit self, split: RecallEntry) {
       == Balance { ..loan, recalled: loan.recalled + asked_of(loan.loan, split.allocations) }
   }
 
+  prove @positions.has(recall.security)
+    and can_meet(@positions[recall.security].loans, recall.quantity, recall.lot_size)
   @positions[split.recall.security].add_recall(split.recall) catch _ {
     panic("the recall was just checked")
   }
@@ -587,12 +676,19 @@ fn Book.apply_return(edit self, receipt: ReturnEntry) {
   security = @loans[receipt.returned.loan].security
   @positions[security].add_return(receipt.returned) catch _ { panic("the return was just checked") }
 
-  // No recall waits for more than it did. Saying so keeps the proof of Book's claims short.
-  prove every id, entry in @recalls {
-    due_to(id, @positions[security].recalls) <= entry.recall.quantity
+  @returns[receipt.returned.id] = receipt
+
+  // What a recall no longer waits for has been settled.
+  prove every id: Text {
+    due_to(id, @positions[security].recalls)
+        == due_to(id, (old @positions)[security].recalls) - given_to(id, receipt.settlements)
+      and settled_on(id, @returns)
+        == settled_on(id, old @returns) + given_to(id, receipt.settlements)
   }
 
-  @returns[receipt.returned.id] = receipt
+  prove every id: Text {
+    @recalls.get(id)?.recall.security == security or given_to(id, receipt.settlements) == 0
+  }
 }
 
 fn Book.apply_withdrawal(edit self, notice: WithdrawalEntry) {

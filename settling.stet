@@ -72,8 +72,35 @@ pub fn deduct(edit recalls: List<Outstanding>, settlements: [Settlement]) {
 pub fn withdraw(edit recalls: List<Outstanding>, at: Int, quantity: Quantity) {
   proved require 0 <= at < recalls.size and quantity <= recalls[at].quantity
 
+  claim is_withdrawn(old recalls, recalls, at, quantity)
+  claim recalls.sum(recall => recall.quantity)
+    == (old recalls).sum(recall => recall.quantity) - quantity
+  claim every id: Text {
+    due_to(id, recalls)
+      == due_to(id, old recalls) - if id == (old recalls)[at].recall { quantity } else { 0 }
+  }
+
   left = recalls[at].quantity - quantity
   if left > 0 { recalls[at].quantity = left } else { _ = recalls.remove(at) }
+}
+
+// Whether the recall at `at` waits for `quantity` fewer shares in the same place, or has left the
+// queue for want of any, and the others are just as they were.
+pub spec fn is_withdrawn(
+  before: [Outstanding],
+  after: [Outstanding],
+  at: Int,
+  quantity: Int,
+) -> Bool {
+  0 <= at < before.size
+    and if quantity == before[at].quantity {
+      after == before.without(at)
+    } else {
+      after.size == before.size and every other, waiting in after {
+        waiting.recall == before[other].recall
+          and waiting.quantity == before[other].quantity - if other == at { quantity } else { 0 }
+      }
+    }
 }
 
 // Whether every recall that's newer than the oldest one still outstanding is just as it was.

@@ -176,9 +176,6 @@ pub fn Debts.add(edit self, recall: Str, allocations: [Allocation]) {
   for at, part in allocations {
     invariant @follows_recall(old self, recall, allocations[..at])
     invariant all_owed(@all) == all_owed(old @all) + allocations[..at].sum(it => it.quantity)
-    invariant every loan: Text {
-      owed_by(loan, @all) == owed_by(loan, old @all) + asked_of(loan, allocations[..at])
-    }
 
     @push(Debt { recall, loan: part.loan, unpaid: part.quantity })
   }

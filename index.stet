@@ -33,7 +33,6 @@ pub fn Index.remove(edit self, at: Int) {
   claim every other: Int { @has(other) == (other != at and (old self).has(other)) }
 
   found = @count_before(at)
-  prove @positions[found] == at
   _ = @positions.remove(found)
   prove every i in 0..@positions.size {
     @positions[i] == (old @positions)[if i < found { i } else { i + 1 }]

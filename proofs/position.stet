@@ -13,11 +13,6 @@ proof fn covers_recall(
   require all_owed(debts.all) == all_owed(was.all) + waiting.quantity
 
   claim is_covered(before + [waiting], debts)
-
-  prove debts.all[..was.all.size] == was.all
-  prove every end in 0..=was.all.size {
-    all_owed(debts.all[end..]) == all_owed(was.all[end..]) + waiting.quantity
-  }
 }
 
 // A return settles nothing behind a recall that's still waiting, and can only lower what's unpaid.
@@ -58,14 +53,6 @@ proof fn covers_withdrawal(
   claim is_covered(after, debts)
 
   last = was.end_of(before[at].recall)
-  prove every id: Text {
-    debts.end_of(id) == was.end_of(id) and debts.has(id) == was.has(id)
-  }
-
-  prove every other, waiting in after {
-    waiting.recall
-      == before[if other < at { other } else { before.size - after.size + other }].recall
-  }
 
   prove every end in 0..=was.all.size { all_owed(debts.all[end..]) <= all_owed(was.all[end..]) }
   prove every end in 0..=last {
@@ -73,7 +60,6 @@ proof fn covers_withdrawal(
       or all_owed(debts.all[end..]) == all_owed(was.all[last..])
   } by {
     if debts.all[..end] != was.all[..end] {
-      prove every newer in end..last { debts.all[newer].unpaid == 0 }
       prove all_owed(debts.all[end..last]) == 0
       prove debts.all[last..] == was.all[last..]
     }
@@ -104,17 +90,11 @@ proof fn totals_of_released(before: [Balance], after: [Balance], releases: [Rele
     open_on(id, after) == open_on(id, before)
       and recalled_on(id, after) == recalled_on(id, before) - released_to(id, releases)
   } by {
-    balance_by_id(before, id)
     balance_by_id(after, id)
   }
 
   prove every part in releases { before.any(loan => loan.loan == part.loan) } by {
     prove released_to(part.loan, releases) >= 1
-    balance_by_id(before, part.loan)
-  }
-
-  prove every part in releases {
-    part.quantity == before.sum(loan => if part.loan == loan.loan { part.quantity } else { 0 })
   }
 
   sum_by_rows_or_columns(

@@ -123,3 +123,21 @@ test "an open journal that has lost an entry newer than the mark doesn't pass" {
   io.remove(path_of(3))
   expect writer.check_mark(mark) fails Damage { number: 3, fault: :missing }
 }
+
+test "a damaged entry is reported before a later marked one that's absent" {
+  var writer = extend(1, "old")
+  mark = extend(4, "old").book.mark()
+  io.save(path_of(2), "junk")
+  io.remove(path_of(4))
+  expect book_by(each(Way.all), edit writer, mark) fails Damage { number: 2, fault: :unreadable(_) }
+}
+
+test "a journal that has failed a check against a mark can still record" {
+  var writer = extend(1, "old")
+  mark = extend(2, "old").book.mark()
+  io.remove(path_of(2))
+  expect writer.check_mark(mark) fails Damage { number: 2, fault: :missing }
+
+  writer.record_loan(loan_of("new", 1, 100))
+  expect reopen().book.size() == 2
+}

@@ -1,7 +1,7 @@
 # Notes
 
 ## Open questions about the spec
-None.
+1. **May a full recall take an odd lot from a loan that isn't its last?** It has to ask each loan for all that's unrecalled, but rule 3 and SPEC.md let only the last allocation be an odd lot. Rule 3 is kept, so with lots of 100, an older loan of 150 and a newer one of 100, a full recall is `:cannot_split(200)`. The desk can give a lot size of 1, or recall `most` shares and then try again. Allowing it would take an exception to rule 3, and a new kind of entry that earlier versions couldn't read.
 
 ## Rules that must always hold
 1. A recall's allocations add up to exactly its quantity, or the recall is refused.
@@ -13,11 +13,13 @@ None.
 7. Reopening the folder gives back everything that was acknowledged, once each, and nothing that was refused or cancelled.
 8. A loan is open for exactly its own quantity, less what has been returned on it.
 9. A return's settlements add up to exactly the recalled shares that came back.
-10. `:duplicate_id` is given exactly when what was sent is already recorded, and `:id_clash` exactly when something else has its id. Neither records anything.
+10. `:duplicate_id` is given exactly when what was sent is already recorded, and `:id_clash` exactly when something else has its id. Neither records anything. A full recall counts as recorded if the recall under its id has its security and lot size, and left nothing in that security unrecalled when it was committed.
 11. A journal that passes a check against a mark has every entry that it had when the mark was taken.
 12. Every share of a recall is settled, withdrawn or still awaited, and only one of those.
 13. A withdrawal's releases add up to exactly its quantity, and never touch a later recall.
 14. What a loan owes is exactly what's unpaid on its allocations, and none of those is ever below 0.
+15. Just after a full recall is committed, every loan in its security owes all that it has open.
+16. Repeating a full recall under the same id never recalls anything more.
 
 ## Other rules
 - The oldest loan gives all the whole lots it can, then the next oldest, and so on. A recall isn't spread pro rata.
@@ -34,7 +36,8 @@ None.
 - A withdrawal releases unpaid shares from its recall's last allocation back to the first, and then from the earlier recalls in that security, newest first, whether they're waiting or not.
 - Released shares are like any that were never recalled. No recall is split again, so an older loan may then have whole lots free while a newer one still owes.
 - Loans, recalls, returns and withdrawals each have their own ids, which are compared exactly, and stay taken after a loan closes or a recall is settled or withdrawn. A cancelled or refused id stays free.
-- A split that's committed late still goes in if the recall would be split the same way now.
+- A split that's committed late still goes in if the recall would be split the same way now. For a full recall, that means that a full recall would now have the same allocations. Otherwise it's `:stale`, even if none could now be made.
+- A full recall of more shares than an Int holds is refused with `:cannot_split`, and the largest recall that could be met.
 - An entry is never removed or amended. A withdrawal is a new entry, which leaves its recall's quantity and allocations as they were committed, and can't be undone.
 - A file that doesn't follow the entries before it is `Damage` with the fault `:unreadable`. The number is that file's, though an earlier one may be the stranger.
 - Sound entries that aren't the marked ones are `Damage` with the fault `:unreadable` too. A replay stops there, before it visits the mark's last entry.

@@ -173,3 +173,19 @@ pub fn allocate(loans: [Balance], quantity: Quantity, lot_size: Quantity) -> Lis
 
   allocations_of(loans, shares_by_age(loans, quantity, lot_size))
 }
+
+// Asks each loan for all that it has unrecalled. That's the split of a recall for the total, so it
+// fails if a loan before the last would have to give an odd lot.
+pub fn allocate_all(loans: [Balance], lot_size: Quantity) -> (Quantity, List<Allocation>) {
+  var total = 0
+  for loan in loans {
+    total = total.checked_add(loan.open - loan.recalled) else {
+      // No recall can be for that many. The loans may fall short of even the largest.
+      _ = shares_by_age(loans, Int.max_value(), lot_size)
+      fail Shortfall { most: Int.max_value() }
+    }
+  }
+
+  if total == 0 { fail Shortfall { most: 0 } }
+  (total, allocate(loans, total, lot_size))
+}

@@ -85,3 +85,39 @@ test "a recall is refused only if no split in age order keeps the rules" {
     }
   }
 }
+
+// Returns a full recall's split into lots of 100, after its quantity.
+fn full_split_of(loans: [Balance]) -> Text {
+  (quantity, allocations) = allocate_all(loans, 100)
+  "{quantity} = {allocations.map(part => "{part.loan}:{part.quantity}").join(" ")}"
+}
+
+test "a full recall takes all that's unrecalled, and leaves out the loans that have none" {
+  var loans = loans_of([250, 350, 430, 70])
+  loans[0].recalled = 250
+  loans[1].recalled = 50
+  loans[3].recalled = 70
+  expect full_split_of(loans) == "730 = 1:300 2:430"
+}
+
+test "a full recall is refused if there's nothing to recall" {
+  var loans = loans_of([250])
+  loans[0].recalled = 250
+  expect full_split_of(loans) fails Shortfall { most: 0 }
+  expect full_split_of([]) fails Shortfall { most: 0 }
+}
+
+test "a full recall is refused if a loan before the last has an odd lot" {
+  expect full_split_of(loans_of([150, 100])) fails Shortfall { most: 200 }
+  expect full_split_of(loans_of([150, 150])) fails Shortfall { most: 250 }
+  expect full_split_of(loans_of([30, 500])) fails Shortfall { most: 500 }
+  expect full_split_of(loans_of([190, 20])) fails Shortfall { most: 190 }
+}
+
+test "a full recall is refused if its total is too large for a recall" {
+  huge = Int.max_value()
+  expect full_split_of(loans_of([huge - 7, 7])) == "{huge} = 0:{huge - 7} 1:7"
+  expect full_split_of(loans_of([huge - 7, 8])) fails Shortfall { most } and most == huge
+  expect full_split_of(loans_of([huge, huge, huge])) fails Shortfall { most } and most == huge
+  expect full_split_of(loans_of([huge - 1, 3])) fails Shortfall { most } and most == huge - 1
+}

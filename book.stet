@@ -2,14 +2,15 @@
 
 import ./debts { Debt, Debts, released_to, releases_from }
 import ./entries {
-  Allocation, Entry, Loan, Recall, RecallEntry, Release, Return, ReturnEntry, Settlement,
-  Withdrawal, WithdrawalEntry,
+  Allocation, Entry, FullRecall, Loan, Recall, RecallEntry, Release, Return, ReturnEntry,
+  Settlement, Withdrawal, WithdrawalEntry,
 }
 import ./marks { Mark, empty_mark }
 import ./position { Excess, Position }
 import ./settling { Outstanding, due_to, given_to, is_oldest_first, is_withdrawn, spares_newer }
 import ./splitting {
-  Balance, Shortfall, allocate, asked_of, can_meet, is_lawful, is_most, open_on, recalled_on,
+  Balance, Shortfall, allocate, allocate_all, asked_of, can_meet, is_lawful, is_most, open_on,
+  recalled_on,
 }
 
 // Why the rules don't allow something. A refusal changes nothing.
@@ -78,6 +79,7 @@ pub type Book {
   returns: Map<Text, ReturnEntry> = Map(),
   withdrawals: Map<Text, WithdrawalEntry> = Map(),
   withdrawn: Map<Text, Int> = Map(),  // This has the total for each recall that has any.
+  full_recalls: Set<Text> = Set(),    // These left nothing in their security unrecalled.
   marks: List<Mark> = [empty_mark],   // The book has had each of these in turn.
 }
   claim @marks.first() == empty_mark
@@ -376,6 +378,21 @@ internal fn Book.allocations_for(self, recall: Recall) -> List<Allocation> fails
   }
 }
 
+// Returns the recall that a full recall comes to, and its allocations.
+internal fn Book.entry_for(self, full: FullRecall) -> RecallEntry fails Refusal {
+  FullRecall { id, security, lot_size } = full
+  if @recalls.get(id) is some(entry) {
+    is_same = entry.recall.security == security and entry.recall.lot_size == lot_size
+    fail if is_same and @full_recalls.has(id) { :duplicate_id(id) } else { :id_clash(id) }
+  }
+
+  (quantity, allocations) = allocate_all(@balances(security), lot_size) catch Shortfall(shortfall) {
+    fail :cannot_split(shortfall.most)
+  }
+
+  RecallEntry { recall: Recall { id, security, quantity, lot_size }, allocations }
+}
+
 internal fn Book.settlements_for(self, returned: Return) -> List<Settlement> fails Refusal {
   claim succeeds == @can_take_back(returned)
   claim if succeeds { @is_lawful_return(returned, result) }
@@ -662,6 +679,9 @@ fn Book.apply_recall(edit self, split: RecallEntry) {
   }
 
   @recalls[split.recall.id] = split
+  if @positions[split.recall.security].loans.all(loan => loan.recalled == loan.open) {
+    @full_recalls.add(split.recall.id)
+  }
 }
 
 fn Book.apply_return(edit self, receipt: ReturnEntry) {

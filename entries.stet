@@ -14,6 +14,10 @@ pub data Allocation { loan: Text, quantity: Quantity }
 // A lender's demand for shares. `lot_size` is the security's board lot at the time.
 pub data Recall { id: Text, security: Text, quantity: Quantity, lot_size: Quantity }
 
+// A demand for every share in a security that isn't already recalled. It's recorded as a Recall for
+// their total.
+pub data FullRecall { id: Text, security: Text, lot_size: Quantity }
+
 // Shares that a borrower has given back on one loan.
 pub data Return { id: Text, loan: Text, quantity: Quantity }
 

@@ -20,6 +20,7 @@ import ./splitting { can_meet, is_lawful, is_most }
 pub type Quantity = entries.Quantity
 pub type Loan = entries.Loan
 pub type Recall = entries.Recall
+pub type FullRecall = entries.FullRecall
 pub type Allocation = entries.Allocation
 pub type Return = entries.Return
 pub type Settlement = entries.Settlement
@@ -231,6 +232,15 @@ pub fn Journal.split(edit self, recall: Recall) -> Split fails Refusal | Damage 
 
   @refresh()
   Split { recall, allocations: @book.allocations_for(recall) }
+}
+
+// Splits a recall of every share in a security that isn't already recalled, and records nothing.
+// Like any recall, it's refused if a loan before the last would have to give an odd lot.
+pub fn Journal.split_full(edit self, full: FullRecall) -> Split fails Refusal | Damage | io.Error
+    uses files {
+  @refresh()
+  RecallEntry { recall, allocations } = @book.entry_for(full)
+  Split { recall, allocations }
 }
 
 // Records a split, unless the loans have changed so that the recall would now be split another way,

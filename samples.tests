@@ -1,7 +1,7 @@
 // Short ways for tests to write loans and recalls.
 
 import time { Date }
-import ./entries { Loan, Quantity, Recall }
+import ./entries { FullRecall, Loan, Quantity, Recall }
 
 // Returns a loan that was opened on a day of January 2027.
 pub fn loan_of(id: Str, day: Int, quantity: Quantity, security: Str = "ACME") -> Loan {
@@ -10,4 +10,8 @@ pub fn loan_of(id: Str, day: Int, quantity: Quantity, security: Str = "ACME") ->
 
 pub fn recall_of(id: Str, quantity: Quantity, security: Str = "ACME") -> Recall {
   Recall { id, security, quantity, lot_size: 100 }
+}
+
+pub fn full_recall_of(id: Str, security: Str = "ACME") -> FullRecall {
+  FullRecall { id, security, lot_size: 100 }
 }

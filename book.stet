@@ -393,6 +393,13 @@ internal fn Book.entry_for(self, full: FullRecall) -> RecallEntry fails Refusal 
   RecallEntry { recall: Recall { id, security, quantity, lot_size }, allocations }
 }
 
+// Fails unless `split` is just what a full recall with its id, security and lot size now comes to.
+internal fn Book.check_full(self, split: RecallEntry) fails Refusal {
+  Recall { id, security, lot_size, .. } = split.recall
+  now = @entry_for(FullRecall { id, security, lot_size }) catch :cannot_split(_) { fail :stale }
+  if split != now { fail :stale }
+}
+
 internal fn Book.settlements_for(self, returned: Return) -> List<Settlement> fails Refusal {
   claim succeeds == @can_take_back(returned)
   claim if succeeds { @is_lawful_return(returned, result) }

@@ -51,6 +51,7 @@ pub unique type Journal { folder: grants.Writable, chain: Chain, pub readonly bo
 pub unique type Split {
   pub readonly recall: Recall,
   pub readonly allocations: List<Allocation>,
+  is_full: Bool,
 } must finish
 
 // Rebuilds the state from the journal in `folder`. An empty folder is a new journal, but a missing
@@ -231,7 +232,7 @@ pub fn Journal.split(edit self, recall: Recall) -> Split fails Refusal | Damage 
   claim entry_files.save never called
 
   @refresh()
-  Split { recall, allocations: @book.allocations_for(recall) }
+  Split { recall, allocations: @book.allocations_for(recall), is_full: false }
 }
 
 // Splits a recall of every share in a security that isn't already recalled, and records nothing.
@@ -240,11 +241,12 @@ pub fn Journal.split_full(edit self, full: FullRecall) -> Split fails Refusal | 
     uses files {
   @refresh()
   RecallEntry { recall, allocations } = @book.entry_for(full)
-  Split { recall, allocations }
+  Split { recall, allocations, is_full: true }
 }
 
 // Records a split, unless the loans have changed so that the recall would now be split another way,
-// or refused. The split is used up even if this fails.
+// or refused. A full recall's split is stale unless a full recall would now have the same
+// allocations. The split is used up even if this fails.
 pub fn Journal.commit(edit self, take split: Split) fails Refusal | Damage | io.Error uses files {
   spec entry = RecallEntry { recall: old split.recall, allocations: old split.allocations }
 
@@ -268,9 +270,11 @@ pub fn Journal.commit(edit self, take split: Split) fails Refusal | Damage | io.
 
   claim if fails Refusal(_) or fails Damage(_) { entry_files.save never called }
 
-  Split { recall, allocations } = take split
+  Split { recall, allocations, is_full } = take split
+  proposed = RecallEntry { recall, allocations }
   @refresh()
-  @add(:recall(RecallEntry { recall, allocations }))
+  if is_full { @book.check_full(proposed) }
+  @add(:recall(proposed))
 }
 
 // Drops a split. The journal keeps no trace of it, and its id stays free.

@@ -148,3 +148,90 @@ test "an odd lot before the last loan stops a full recall, but there are two way
 
   expect journal.owed() == [250, 600, 450]
 }
+
+// Splits the full recall F1, lets another writer act, and then commits the split.
+fn commit_late<E>(edit journal: Journal, meanwhile: fn(edit Journal) fails E) {
+  var other = reopen()
+  split = journal.split_full(full_recall_of("F1"))
+  meanwhile(edit other) catch _ { panic("the split reserves nothing") }
+  journal.commit(take split)
+}
+
+test "a full recall doesn't go in without a loan that another writer has just booked" {
+  var journal = two_loans()
+  expect commit_late(edit journal, (edit other) => other.record_loan(late_loan())) fails :stale
+  expect reopen().book.size() == 3
+  expect journal.recall_all(full_recall_of("F1")) == "1000: L1 300, L2 600, L4 100"
+}
+
+test "a full recall is stale after a return, even one that leaves no full recall to make" {
+  var journal = two_loans()
+  quantity = each(100, 50)
+  expect commit_late(
+    edit journal,
+    (edit other) => _ = other.give_back("T1", "L1", quantity),
+  ) fails :stale
+  expect journal.owed() == [0, 0] and reopen().book == journal.book
+}
+
+test "a full recall is stale once another writer has recalled some or all of its shares" {
+  var journal = two_loans()
+  quantity = each(100, 900)
+  expect commit_late(edit journal, (edit other) => _ = other.recall("R1", quantity)) fails :stale
+  expect journal.book.recall("F1") is none
+}
+
+test "a full recall is stale once another writer has released shares" {
+  var journal = three_loans()
+  _ = journal.recall_all(full_recall_of("F0"))
+  _ = journal.withdraw("W1", "F0", 100)
+  expect commit_late(edit journal, (edit other) => _ = other.withdraw("W2", "F0", 1)) fails :stale
+}
+
+test "a full recall is stale if its total is the same, but its loans aren't" {
+  var journal = two_loans()
+  expect commit_late(edit journal, (edit other) => {
+    other.record_loan(late_loan())
+    _ = other.give_back("T1", "L2", 100)
+  }) fails :stale
+}
+
+test "a full recall still goes in if another writer's entries leave it as it was" {
+  var journal = two_loans()
+  is_zinc = each(true, false)
+  commit_late(edit journal, (edit other) => if is_zinc {
+    other.record_loan(zinc_loan())
+  } else {
+    other.record_loan(late_loan())
+    _ = other.give_back("T1", "L4", 100)
+  })
+
+  expect journal.owed() == [300, 600, 0] and reopen().book == journal.book
+}
+
+test "a full recall is a duplicate of another writer's, whatever that one's quantity" {
+  var journal = two_loans()
+  lends = each(false, true)
+  expect commit_late(edit journal, (edit other) => {
+    if lends { other.record_loan(late_loan()) }
+    _ = other.recall_all(full_recall_of("F1"))
+  }) fails :duplicate_id("F1")
+
+  expect reopen().book.all_recalls().size == 1
+}
+
+test "a full recall clashes with a recall for the same quantity that left some shares" {
+  var journal = two_loans()
+  expect commit_late(edit journal, (edit other) => {
+    other.record_loan(late_loan())
+    _ = other.recall("F1", 900)
+  }) fails :id_clash("F1")
+}
+
+test "a recall that gives the total as its quantity still goes in without a new loan" {
+  var ours = two_loans(), theirs = reopen()
+  split = ours.split(recall_of("R1", 900))
+  theirs.record_loan(late_loan()) catch _ { panic("a split reserves nothing") }
+  ours.commit(take split)
+  expect ours.owed() == [300, 600, 0]
+}

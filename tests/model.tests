@@ -4,7 +4,9 @@
 
 import grants
 import random
-import recalls { Book, Journal, Loan, LoanState, Mark, Recall, Refusal, Return, Unpaid, Withdrawal }
+import recalls {
+  Book, FullRecall, Journal, Loan, LoanState, Mark, Recall, Refusal, Return, Unpaid, Withdrawal,
+}
 import system { FakeDisk }
 import time { Date }
 
@@ -14,7 +16,7 @@ with Fs, Disk, FileInfo, FileControl = FakeDisk.new()
 data ModelLoan { loan: Loan, shares: List<Bool> }
 
 // `givers` has each loan that the recall asked for shares.
-data ModelRecall { recall: Recall, givers: List<Text>, withdrawn: Int = 0 }
+data ModelRecall { recall: Recall, givers: List<Text>, left_nothing: Bool, withdrawn: Int = 0 }
 
 // One share that a loan was asked for.
 data Asked { recall: Text, loan: Text }
@@ -49,10 +51,30 @@ fn Model.split(self, recall: Recall) -> List<Text>? {
   none
 }
 
+// Returns the loan of each share that isn't recalled, with the oldest loan first.
+fn Model.unrecalled(self, security: Str) -> List<Text> {
+  @loans
+    .sorted_by(held => held.loan.opened)
+    .filter(held => held.loan.security == security)
+    .flat_map(held => List.filled(held.shares.count(is_recalled => not is_recalled), held.loan.id))
+}
+
+// Returns the loan that gives each share, or none if the full recall has to be refused.
+fn Model.split_full(self, full: FullRecall) -> List<Text>? {
+  givers = @unrecalled(full.security)
+  sizes = givers.chunks_by(giver => giver).map(run => run.size)
+  if sizes.is_empty() or sizes[..sizes.size - 1].any(size => size % full.lot_size != 0) {
+    return none
+  }
+
+  givers
+}
+
 fn Model.commit(edit self, recall: Recall, givers: [Text]) {
   var asked = copy givers
   asked.dedup()
-  @recalls.push(ModelRecall { recall, givers: asked })
+  left_nothing = givers.size == @unrecalled(recall.security).size
+  @recalls.push(ModelRecall { recall, givers: asked, left_nothing })
   for giver in givers {
     at = @loans.find_where(held => held.loan.id == giver) else panic("a giver is a loan")
     share = @loans[at].shares.find(false) else panic("a giver has a share to give")
@@ -119,6 +141,8 @@ type Step =
   | lend(Security, Day, Few)
   | recall(Security, Few, LotSize)
   | recall_and_cancel(Security, Few, LotSize)
+  | recall_all(Security, LotSize)
+  | recall_all_again(u8, Field)
   | give_back(u8, Few)
   | withdraw(u8, Few)
   | send_again(u8, Field)
@@ -167,6 +191,76 @@ fn try_recall(
   }
 
   expect expected == givers
+}
+
+// `meanwhile` is what other writers do between the split and its commit.
+fn try_full_recall<E>(
+  edit journal: Journal,
+  edit model: Model,
+  scale: Scale,
+  full: FullRecall,
+  meanwhile: fn(edit Model) fails E,
+) {
+  expected = model.split_full(full)
+  recall = Recall { id: full.id, security: full.security, quantity: 1, lot_size: full.lot_size }
+  scaled = FullRecall { ..full, lot_size: full.lot_size * scale }
+  split = journal.split_full(scaled) catch :cannot_split(scaled_most) {
+    most = unscaled(scaled_most, scale)
+    expect expected is none
+    expect most == 0 or model.split(Recall { ..recall, quantity: most }) is not none
+    expect model.split(Recall { ..recall, quantity: most + 1 }) is none
+    return
+  }
+
+  givers =
+    split.allocations.flat_map(part => List.filled(unscaled(part.quantity, scale), part.loan))
+  meanwhile(edit model) catch _ { panic("a split reserves nothing") }
+  why: Refusal? = {
+    journal.commit(take split)
+    none
+  } catch Refusal(refusal) {
+    refusal
+  }
+
+  expect expected == givers
+  if model.recalls.first_where(made => made.recall.id == full.id) is some(made) {
+    expect why == made.refusal_of(full)
+  } else if model.split_full(full) != givers {
+    expect why == Refusal.stale
+  } else {
+    expect why is none
+    recorded = Recall { ..recall, quantity: givers.size * scale, lot_size: scaled.lot_size }
+    expect journal.book.recall(full.id)?.recall == recorded
+    model.commit(Recall { ..recall, quantity: givers.size }, givers)
+    model.recorded.push(:recall(recorded))
+  }
+}
+
+// Returns what a full recall under this recall's id is told.
+fn ModelRecall.refusal_of(self, full: FullRecall) -> Refusal {
+  if @left_nothing and (@recall.security, @recall.lot_size) == (full.security, full.lot_size) {
+    :duplicate_id(full.id)
+  } else {
+    :id_clash(full.id)
+  }
+}
+
+// Sends a full recall under the id of `made`, with at most one field changed.
+fn recall_all_again(edit journal: Journal, made: ModelRecall, scale: Scale, field: Field) {
+  full = FullRecall {
+    id: made.recall.id,
+    security: if field == 0 { "other" } else { made.recall.security },
+    lot_size: made.recall.lot_size + if field == 1 { 1 } else { 0 },
+  }
+
+  scaled = FullRecall { ..full, lot_size: full.lot_size * scale }
+  split = journal.split_full(scaled) catch Refusal(why) {
+    expect why == made.refusal_of(full)
+    return
+  }
+
+  split.cancel()
+  panic("a taken id was accepted")
 }
 
 fn try_return(edit journal: Journal, edit model: Model, scale: Scale, returned: Return) {
@@ -254,53 +348,73 @@ fn expect_same_state(book: Book, model: Model, scale: Scale) {
   }
 }
 
+fn take_step(
+  edit journal: Journal,
+  edit other: Journal,
+  edit model: Model,
+  scale: Scale,
+  id: Str,
+  step: Step,
+) {
+  match step {
+    :lend(security, day, quantity) => {
+      opened = Date { year: 2027, month: 1, day }
+      lend(edit journal, edit model, scale, Loan {
+        id,
+        security: security.name,
+        borrower: "Birch",
+        opened,
+        quantity,
+      })
+    }
+    :recall(security, quantity, lot_size) | :recall_and_cancel(security, quantity, lot_size) => {
+      recall = Recall { id, security: security.name, quantity, lot_size }
+      try_recall(edit journal, edit model, scale, recall, step is :recall(..))
+    }
+    :recall_all(security, lot_size) => {
+      full = FullRecall { id, security: security.name, lot_size }
+      try_full_recall(edit journal, edit model, scale, full, (edit _) => {})
+    }
+    :recall_all_again(choice, field) => if model.recalls.is_empty() {
+      full = FullRecall { id, security: "other", lot_size: 1 }
+      try_full_recall(edit journal, edit model, scale, full, (edit _) => {})
+    } else {
+      recall_all_again(edit journal, model.recalls[Int(choice) % model.recalls.size], scale, field)
+    }
+    :send_again(choice, field) => if not model.recorded.is_empty() {
+      request = model.recorded[Int(choice) % model.recorded.size]
+      send_again(edit journal, model, request.with_change(field))
+    }
+    :give_back(choice, quantity) => if not model.loans.is_empty() {
+      loan = model.loans[Int(choice) % model.loans.size].loan.id
+      try_return(edit journal, edit model, scale, Return { id, loan, quantity })
+    }
+    // Most old recalls wait for nothing, so this picks one of the newest.
+    :withdraw(choice, quantity) => if model.recalls.is_empty() {
+      expect journal.record_withdrawal(Withdrawal {
+        id,
+        recall: "R",
+        quantity,
+      }) fails :unknown_recall("R")
+    } else {
+      newest = model.recalls.last_items(8)
+      recall = newest[Int(choice) % newest.size].recall.id
+      try_withdrawal(edit journal, edit model, scale, Withdrawal { id, recall, quantity })
+    }
+    :reopen => journal = Journal.open(grants.fake_folder())
+    :change_writer => swap(edit journal, edit other)
+  }
+}
+
 fn compare(steps: [Step], scale: Scale) {
   var journal = Journal.open(grants.fake_folder()), model = Model {}
   var other = Journal.open(grants.fake_folder())
   var marks: List<Mark> = [journal.book.mark()]
   for at, step in steps {
-    id = "{at}"
-    match step {
-      :lend(security, day, quantity) => {
-        opened = Date { year: 2027, month: 1, day }
-        lend(edit journal, edit model, scale, Loan {
-          id,
-          security: security.name,
-          borrower: "Birch",
-          opened,
-          quantity,
-        })
-      }
-      :recall(security, quantity, lot_size) | :recall_and_cancel(security, quantity, lot_size) => {
-        recall = Recall { id, security: security.name, quantity, lot_size }
-        try_recall(edit journal, edit model, scale, recall, step is :recall(..))
-      }
-      :send_again(choice, field) => if not model.recorded.is_empty() {
-        request = model.recorded[Int(choice) % model.recorded.size]
-        send_again(edit journal, model, request.with_change(field))
-      }
-      :give_back(choice, quantity) => if not model.loans.is_empty() {
-        loan = model.loans[Int(choice) % model.loans.size].loan.id
-        try_return(edit journal, edit model, scale, Return { id, loan, quantity })
-      }
-      // Most old recalls wait for nothing, so this picks one of the newest.
-      :withdraw(choice, quantity) => if model.recalls.is_empty() {
-        expect journal.record_withdrawal(Withdrawal {
-          id,
-          recall: "R",
-          quantity,
-        }) fails :unknown_recall("R")
-      } else {
-        newest = model.recalls.last_items(8)
-        recall = newest[Int(choice) % newest.size].recall.id
-        try_withdrawal(edit journal, edit model, scale, Withdrawal { id, recall, quantity })
-      }
-      :reopen => journal = Journal.open(grants.fake_folder())
-      :change_writer => {
-        swap(edit journal, edit other)
-        continue  // Its book is behind until its next call, which has to catch up by itself.
-      }
-    }
+    take_step(edit journal, edit other, edit model, scale, "{at}", step)
+
+    // That writer's book is behind until its next call, which has to catch up by itself.
+    if step is :change_writer { continue }
 
     expect_same_state(journal.book, model, scale)
     marks.push_unique(journal.book.mark())
@@ -319,7 +433,7 @@ test "the journal agrees with the model" (steps: List<Step>, scale: Scale) { com
 // Generated lists are mostly too short to build up a queue of recalls.
 test "the journal agrees with the model over a long history" {
   var rng = random.new(each(1, 2, 3)), steps = List<Step>()
-  withdraws = each(false, true)
+  (withdraws, recalls_all) = each((false, false), (true, false), (true, true))
   for _ in 0..420 {
     security = Security.all[rng.below(2)]
     steps.push(match rng.below(21) {
@@ -334,6 +448,11 @@ test "the journal agrees with the model over a long history" {
     if rng.below(4) == 0 { steps.push(:send_again(u8(rng.below(256)), rng.below(6))) }
     if withdraws and rng.below(3) == 0 {
       steps.push(:withdraw(u8(rng.below(256)), 1 + rng.below(6)))
+    }
+
+    if recalls_all and rng.below(8) == 0 {
+      steps.push(:recall_all(security, 1 + rng.below(3)))
+      steps.push(:recall_all_again(u8(rng.below(256)), rng.below(6)))
     }
   }
 
@@ -358,4 +477,35 @@ test "the journal agrees with the model when a few loans have a long queue" (see
   }
 
   compare(steps, 1)
+}
+
+// Returns a step that another writer may take while the full recall F is being split.
+fn step_around_full_recall(edit rng: random.Rng) -> Step {
+  security = if rng.below(4) == 0 { Security.zinc } else { Security.acme }
+  match rng.below(6) {
+    0 => :lend(security, 1 + rng.below(3), 1 + rng.below(4))
+    1 => :recall(security, 1 + rng.below(4), 1 + rng.below(2))
+    2 | 3 => :recall_all(security, 1 + rng.below(2))
+    4 => :give_back(u8(rng.below(256)), 1 + rng.below(2))
+    else => :withdraw(u8(rng.below(256)), 1 + rng.below(2))
+  }
+}
+
+test "a full recall that's committed late agrees with the model" (seed: u32) {
+  var rng = random.new(Int(seed)), model = Model {}
+  var ours = Journal.open(grants.fake_folder()), theirs = Journal.open(grants.fake_folder())
+  var spare = Journal.open(grants.fake_folder())
+  for at in 0..6 {
+    step = if at % 2 == 0 { step_around_full_recall(edit rng) } else { :lend(:acme, 2, 4) }
+    take_step(edit theirs, edit spare, edit model, 1, "{at}", step)
+  }
+
+  full = FullRecall { id: "F", security: "acme", lot_size: 1 + rng.below(2) }
+  try_full_recall(edit ours, edit model, 1, full, (edit changed) => {
+    for id in ["a", "F", "b"][..1 + rng.below(3)] {
+      take_step(edit theirs, edit spare, edit changed, 1, id, step_around_full_recall(edit rng))
+    }
+  })
+
+  expect_same_state(ours.book, model, 1)
 }

@@ -2,11 +2,11 @@
 
 import grants
 import io
-import recalls { Journal, Quantity, Refusal, Return, Withdrawal }
+import recalls { Damage, Journal, Quantity, Refusal, Return, Withdrawal }
 import sim
 import system { FakeDisk }
 import tasks
-import ../samples { loan_of, recall_of }
+import ../samples { full_recall_of, loan_of, recall_of }
 
 with Fs, Disk, FileInfo, FileControl = FakeDisk.new()
 
@@ -216,4 +216,98 @@ test "writers that race to withdraw one recall never release more than it waits 
 
   expect book.all_loans().map(state => state.recalled) == [30, 0]
   expect book.all_recalls().map(state => (state.outstanding, state.withdrawn)) == [(30, 300)]
+}
+
+fn commit_full_recall(edit journal: Journal, id: Str) {
+  split = journal.split_full(full_recall_of(id))
+  journal.commit(take split)
+}
+
+fn with_one_loan() -> Journal {
+  var journal = reopen()
+  journal.record_loan(loan_of("a", 1, 200))
+  journal
+}
+
+// Lets another writer lend more, repeats the full recall F1, and cuts the power. The new loan has
+// to be recalled only if the first try left nothing in the journal.
+fn expect_full_recall_once(edit journal: Journal) {
+  var other = reopen()
+  was_recorded = other.book.recall("F1") is not none
+  other.record_loan(loan_of("b", 2, 300))
+  if was_recorded {
+    expect commit_full_recall(edit journal, "F1") fails :duplicate_id("F1")
+  } else {
+    commit_full_recall(edit journal, "F1")
+  }
+
+  Disk.restart(0)
+  book = reopen().book
+  expect book.size() == 3
+  expect book.all_loans().map(state => state.recalled) == [200, if was_recorded { 0 } else { 300 }]
+}
+
+test "a full recall that met a disk error can be made again, though there's a new loan" {
+  var journal = with_one_loan()
+  calls = each(0..120)
+  Fs.failing_calls = [calls]
+  commit_full_recall(edit journal, "F1") catch io.Error(_) {}
+  expect calls < 119 or not Fs.failing_calls.is_empty()  // So the errors cover the whole call.
+
+  Fs.failing_calls = []
+  expect_full_recall_once(edit journal)
+}
+
+test "after a crash at any point of a full recall, repeating it recalls nothing more" {
+  var journal = with_one_loan()
+  simulate(only: [:crash], () => sim.with_crashes(() => {
+    var restarted = reopen()
+    commit_full_recall(edit restarted, "F1") catch :duplicate_id(_) {}
+  }))
+
+  expect reopen().book.recall("F1") is not none
+  expect_full_recall_once(edit journal)
+}
+
+// Makes a call again for as long as other writers get in its way.
+fn until_decided(call: fn(edit Journal) fails Refusal | Damage | io.Error) {
+  var journal = reopen()
+  loop {
+    call(edit journal) catch failure {
+      match failure {
+        io.Error { reason: :busy, .. } | Refusal(:stale) => {
+          _ = Timer.sleep(1ms)
+          continue
+        }
+        else => fail failure
+      }
+    }
+
+    return
+  }
+}
+
+test "a full recall that races a new loan takes every loan that's recorded before it" {
+  _ = with_one_loan()
+  outcomes = simulate(only: [], () => tasks.map_index(3, writer => {
+    until_decided((edit journal) => if writer == 1 {
+      journal.record_loan(loan_of("b", 2, 300))
+    } else {
+      commit_full_recall(edit journal, "F1")
+    }) catch :duplicate_id("F1") {
+      return false
+    }
+
+    true
+  }))
+
+  expect outcomes[1] and outcomes[0] != outcomes[2]
+
+  var lent = 0
+  book = recalls.replay(grants.fake_folder().readable, (_, entry) => match entry {
+    :loan(loan) => lent += loan.quantity
+    else => expect entry is :recall(split) and split.recall.quantity == lent
+  })
+
+  expect book.size() == 3
 }

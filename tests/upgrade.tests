@@ -1,9 +1,12 @@
-// Tests withdrawals on a journal that was written before there were any.
+// Tests withdrawals and full recalls on a journal that was written before there were any.
 
 import crc
 import grants
 import io
-import recalls { Damage, Entry, Journal, Mark, Release, Unpaid, Withdrawal, WithdrawalEntry }
+import recalls {
+  Damage, Entry, FullRecall, Journal, Mark, Quantity, Recall, Release, Unpaid, Withdrawal,
+  WithdrawalEntry,
+}
 import system { FakeDisk }
 
 with Fs, Disk, FileInfo, FileControl = FakeDisk.new()
@@ -88,4 +91,22 @@ test "a stored withdrawal with other releases is against the rules" {
 
   store_with([("L2", 100)])
   expect reopen_with(old_mark).book.size() == 4
+}
+
+fn recall_all(edit journal: Journal, id: Str, lot_size: Quantity) {
+  split = journal.split_full(FullRecall { id, security: "ACME", lot_size })
+  journal.commit(take split)
+}
+
+test "a full recall is stored and marked just as a recall for its total is" {
+  var journal = old_journal()
+  expect recall_all(edit journal, "R1", 100) fails :id_clash("R1")
+  recall_all(edit journal, "F1", 50)
+  (stored, mark) = (io.read_text(fourth), journal.book.mark())
+
+  io.remove(fourth)
+  journal = reopen_with(old_mark)
+  split = journal.split(Recall { id: "F1", security: "ACME", quantity: 150, lot_size: 50 })
+  journal.commit(take split)
+  expect io.read_text(fourth) == stored and journal.book.mark() == mark
 }

@@ -27,6 +27,29 @@ pub spec fn is_most(most: Int, loans: [Balance], lot_size: Quantity) -> Bool {
   (most == 0 or can_meet(loans, most, lot_size)) and not can_meet(loans, most + 1, lot_size)
 }
 
+// All that these loans have open and not yet recalled.
+pub spec fn unrecalled(loans: [Balance]) -> Int { loans.sum(loan => loan.open - loan.recalled) }
+
+pub spec fn is_all_recalled(loans: [Balance]) -> Bool {
+  every loan in loans { loan.recalled == loan.open }
+}
+
+// Whether there's something to recall, one recall can be for that many shares, and no loan but the
+// newest that has any would give an odd lot.
+pub spec fn can_meet_all(loans: [Balance], lot_size: Quantity) -> Bool {
+  1 <= unrecalled(loans) <= Int.max_value() and every newer in 0..loans.size {
+    every older in 0..newer {
+      loans[newer].recalled == loans[newer].open
+        or (loans[older].open - loans[older].recalled) % lot_size == 0
+    }
+  }
+}
+
+// Like `is_most`, for loans that may have more shares than one recall can be for.
+pub spec fn is_largest(most: Int, loans: [Balance], lot_size: Quantity) -> Bool {
+  is_most(most, loans, lot_size) or (most == Int.max_value() and can_meet(loans, most, lot_size))
+}
+
 pub spec fn has_distinct_ids(loans: [Balance]) -> Bool {
   every a in 0..loans.size {
     every b in 0..a { loans[a].loan != loans[b].loan }
@@ -83,6 +106,11 @@ pub spec fn is_lawful(
             and asked_of(loans[older].loan, allocations) % lot_size == 0)
       }
     }
+}
+
+// Whether `allocations` ask each loan for all that it has unrecalled.
+pub spec fn asks_for_all(allocations: [Allocation], loans: [Balance]) -> Bool {
+  every loan in loans { left_after(loan, allocations) == 0 }
 }
 
 // Returns the shares that each loan gives, as far as the loan that finishes the recall. `loans` has
@@ -177,8 +205,20 @@ pub fn allocate(loans: [Balance], quantity: Quantity, lot_size: Quantity) -> Lis
 // Asks each loan for all that it has unrecalled. That's the split of a recall for the total, so it
 // fails if a loan before the last would have to give an odd lot.
 pub fn allocate_all(loans: [Balance], lot_size: Quantity) -> (Quantity, List<Allocation>) {
+  claim succeeds == can_meet_all(loans, lot_size)
+  claim if fails Shortfall(shortfall) { is_largest(shortfall.most, loans, lot_size) }
+  claim if fails Shortfall(shortfall) and is_all_recalled(loans) { shortfall.most == 0 }
+  claim if succeeds { result.0 == unrecalled(loans) }
+  claim if succeeds {
+    allocate(loans, result.0, lot_size) returns parts and parts == result.1
+  }
+
+  claim if succeeds and has_distinct_ids(loans) { asks_for_all(result.1, loans) }
+
   var total = 0
-  for loan in loans {
+  for at, loan in loans {
+    invariant total == unrecalled(loans[..at])
+
     total = total.checked_add(loan.open - loan.recalled) else {
       // No recall can be for that many. The loans may fall short of even the largest.
       _ = shares_by_age(loans, Int.max_value(), lot_size)
@@ -187,5 +227,21 @@ pub fn allocate_all(loans: [Balance], lot_size: Quantity) -> (Quantity, List<All
   }
 
   if total == 0 { fail Shortfall { most: 0 } }
+  proof if shares_by_age(loans, total, lot_size) returns shares { leaves_nothing(loans, shares) }
   (total, allocate(loans, total, lot_size))
+}
+
+// If no loan gives more than it has, the shares can only reach the total if each gives all.
+proof fn leaves_nothing(loans: [Balance], shares: [Int]) {
+  require shares.size <= loans.size
+  require every at, share in shares { loans[at].recalled + share <= loans[at].open }
+
+  claim shares.sum() <= unrecalled(loans)
+  claim if shares.sum() == unrecalled(loans) {
+    every at, loan in loans { loan.recalled + (shares.get(at) else 0) == loan.open }
+  }
+
+  if loans.size > 0 {
+    leaves_nothing(loans[..loans.size - 1], shares[..min(shares.size, loans.size - 1)])
+  }
 }

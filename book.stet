@@ -9,8 +9,8 @@ import ./marks { Mark, empty_mark }
 import ./position { Excess, Position }
 import ./settling { Outstanding, due_to, given_to, is_oldest_first, is_withdrawn, spares_newer }
 import ./splitting {
-  Balance, Shortfall, allocate, allocate_all, asked_of, can_meet, is_lawful, is_most, open_on,
-  recalled_on,
+  Balance, Shortfall, allocate, allocate_all, asked_of, asks_for_all, can_meet, can_meet_all,
+  is_all_recalled, is_largest, is_lawful, is_most, open_on, recalled_on,
 }
 
 // Why the rules don't allow something. A refusal changes nothing.
@@ -86,6 +86,7 @@ pub type Book {
   claim every at, mark in @marks { mark.size == at }
   claim every id, loan in @loans { loan.id == id and @positions.has(loan.security) }
   claim every id, entry in @recalls { entry.recall.id == id }
+  claim every id: Text { @recalls.has(id) or not @full_recalls.has(id) }
   claim every _, position in @positions {
     every id, loan in @loans { open_on(id, position.loans) <= loan.quantity }
   }
@@ -380,6 +381,20 @@ internal fn Book.allocations_for(self, recall: Recall) -> List<Allocation> fails
 
 // Returns the recall that a full recall comes to, and its allocations.
 internal fn Book.entry_for(self, full: FullRecall) -> RecallEntry fails Refusal {
+  spec loans = @balances(full.security)
+
+  claim succeeds == (not @recalls.has(full.id) and can_meet_all(loans, full.lot_size))
+  claim if succeeds {
+    full_form(result.recall) == full and asks_for_all(result.allocations, loans)
+  }
+
+  claim if succeeds { @accepts(:recall(result)) and @is_lawful(:recall(result)) }
+  claim if fails Refusal(why) { @is_true_of_full_id(why, full) }
+  claim if fails Refusal(why) { why is :duplicate_id(_) | :id_clash(_) | :cannot_split(_) }
+  claim if fails :cannot_split(most) {
+    is_largest(most, loans, full.lot_size) and (most == 0 or not is_all_recalled(loans))
+  }
+
   FullRecall { id, security, lot_size } = full
   if @recalls.get(id) is some(entry) {
     is_same = entry.recall.security == security and entry.recall.lot_size == lot_size
@@ -395,6 +410,14 @@ internal fn Book.entry_for(self, full: FullRecall) -> RecallEntry fails Refusal 
 
 // Fails unless `split` is just what a full recall with its id, security and lot size now comes to.
 internal fn Book.check_full(self, split: RecallEntry) fails Refusal {
+  claim succeeds == @accepts_as_full(split)
+  claim if succeeds {
+    @accepts(:recall(split)) and asks_for_all(split.allocations, @balances(split.recall.security))
+  }
+
+  claim if fails Refusal(why) { @is_true_of_full_id(why, full_form(split.recall)) }
+  claim if fails Refusal(why) { why is :duplicate_id(_) | :id_clash(_) | :stale }
+
   Recall { id, security, lot_size, .. } = split.recall
   now = @entry_for(FullRecall { id, security, lot_size }) catch :cannot_split(_) { fail :stale }
   if split != now { fail :stale }
@@ -469,6 +492,30 @@ internal spec fn Book.accepts(self, entry: Entry) -> Bool {
   }
 }
 
+// The full recall with the same id, security and lot size.
+internal spec fn full_form(recall: Recall) -> FullRecall {
+  FullRecall { id: recall.id, security: recall.security, lot_size: recall.lot_size }
+}
+
+internal spec fn Book.accepts_as_full(self, split: RecallEntry) -> Bool {
+  @entry_for(full_form(split.recall)) returns now and now == split
+}
+
+// Whether this full recall counts as recorded, by rule 10 of NOTES.md.
+internal spec fn Book.has_full(self, full: FullRecall) -> Bool {
+  @recalls.get(full.id) is some(entry)
+    and full_form(entry.recall) == full
+    and @full_recalls.has(full.id)
+}
+
+internal spec fn Book.is_true_of_full_id(self, why: Refusal, full: FullRecall) -> Bool {
+  match why {
+    :duplicate_id(named) => named == full.id and @has_full(full)
+    :id_clash(named) => named == full.id and @recalls.has(full.id) and not @has_full(full)
+    else => not @recalls.has(full.id)
+  }
+}
+
 internal spec fn Book.is_true_of_id_in(self, why: Refusal, entry: Entry) -> Bool {
   match entry {
     :loan(loan) => is_true_of_id(why, loan.id, loan, @loans.get(loan.id))
@@ -538,7 +585,7 @@ spec fn Book.follows_loan(self, was: Book, loan: Loan) -> Bool {
     and every security: Text { @outstanding(security) == was.outstanding(security) }
     and every security: Text { identical(@debts(security), was.debts(security)) }
     and @keeps_withdrawals(was)
-    and identical(@recalls, was.recalls)
+    and @keeps_recalls(was)
     and identical(@returns, was.returns)
     and every id: Text {
       @loans.get(id) == (if id == loan.id { loan } else { was.loans.get(id) })
@@ -549,7 +596,7 @@ spec fn Book.follows_loan(self, was: Book, loan: Loan) -> Bool {
 }
 
 // A new recall waits for its whole quantity, behind the older ones, and each loan owes what it was
-// asked for.
+// asked for. It counts as full if it leaves nothing in its security unrecalled.
 spec fn Book.follows_recall(self, was: Book, split: RecallEntry) -> Bool {
   recall = split.recall
   waiting = Outstanding { recall: recall.id, quantity: recall.quantity }
@@ -561,6 +608,12 @@ spec fn Book.follows_recall(self, was: Book, split: RecallEntry) -> Bool {
     and @keeps_withdrawals(was)
     and identical(@loans, was.loans)
     and identical(@returns, was.returns)
+    and @full_recalls.has(recall.id) == is_all_recalled(@balances(recall.security))
+    and @full_recalls.has(recall.id)
+      == asks_for_all(split.allocations, was.balances(recall.security))
+    and every id: Text {
+      id == recall.id or @full_recalls.has(id) == was.full_recalls.has(id)
+    }
     and every id: Text {
       @recalls.get(id) == (if id == recall.id { split } else { was.recalls.get(id) })
         and @open_on(id) == was.open_on(id)
@@ -578,7 +631,7 @@ spec fn Book.follows_return(self, was: Book, receipt: ReturnEntry) -> Bool {
     and @keeps_other_securities(was, security)
     and @keeps_withdrawals(was)
     and identical(@loans, was.loans)
-    and identical(@recalls, was.recalls)
+    and @keeps_recalls(was)
     and every id: Text {
       back = if id == returned.loan { returned.quantity } else { 0 }
       @returns.get(id) == (if id == returned.id { receipt } else { was.returns.get(id) })
@@ -600,7 +653,7 @@ spec fn Book.follows_withdrawal(self, was: Book, notice: WithdrawalEntry) -> Boo
     and @debts(security).follows_withdrawal(was.debts(security), withdrawal.recall)
     and @keeps_other_securities(was, security)
     and identical(@loans, was.loans)
-    and identical(@recalls, was.recalls)
+    and @keeps_recalls(was)
     and identical(@returns, was.returns)
     and every id: Text {
       off = if id == withdrawal.recall { withdrawal.quantity } else { 0 }
@@ -618,6 +671,10 @@ spec fn Book.keeps_other_securities(self, was: Book, security: Str) -> Bool {
       or (@outstanding(other) == was.outstanding(other)
         and identical(@debts(other), was.debts(other)))
   }
+}
+
+spec fn Book.keeps_recalls(self, was: Book) -> Bool {
+  identical(@recalls, was.recalls) and identical(@full_recalls, was.full_recalls)
 }
 
 spec fn Book.keeps_withdrawals(self, was: Book) -> Bool {

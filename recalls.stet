@@ -11,11 +11,13 @@ must only panic explicitly
 
 import grants
 import io
-import ./book as books { is_true_of_id }
+import ./book as books { full_form, is_true_of_id }
 import ./entries
 import ./entry_files { Chain }
 import ./marks { empty_mark }
-import ./splitting { can_meet, is_lawful, is_most }
+import ./splitting {
+  asks_for_all, can_meet, can_meet_all, is_all_recalled, is_largest, is_lawful, is_most,
+}
 
 pub type Quantity = entries.Quantity
 pub type Loan = entries.Loan
@@ -206,6 +208,7 @@ pub fn Journal.split(edit self, recall: Recall) -> Split fails Refusal | Damage 
     uses files {
   claim if succeeds {
     result.recall == recall
+      and not result.is_full
       and @book.recall(recall.id) is none
       and is_lawful(
         result.allocations,
@@ -239,6 +242,30 @@ pub fn Journal.split(edit self, recall: Recall) -> Split fails Refusal | Damage 
 // Like any recall, it's refused if a loan before the last would have to give an odd lot.
 pub fn Journal.split_full(edit self, full: FullRecall) -> Split fails Refusal | Damage | io.Error
     uses files {
+  claim if succeeds {
+    result.is_full
+      and full_form(result.recall) == full
+      and @book.recall(full.id) is none
+      and asks_for_all(result.allocations, @book.balances(full.security))
+      and is_lawful(
+        result.allocations,
+        @book.balances(full.security),
+        result.recall.quantity,
+        full.lot_size,
+      )
+  }
+
+  claim if fails Refusal(why) { @book.is_true_of_full_id(why, full) }
+  claim if fails Refusal(why) { why is :duplicate_id(_) | :id_clash(_) | :cannot_split(_) }
+  claim if fails Refusal(:cannot_split(most)) {
+    not can_meet_all(@book.balances(full.security), full.lot_size)
+      and is_largest(most, @book.balances(full.security), full.lot_size)
+      and (most == 0 or not is_all_recalled(@book.balances(full.security)))
+  }
+
+  claim never uses files except [files.read, entry_files.make_durable]
+  claim entry_files.save never called
+
   @refresh()
   RecallEntry { recall, allocations } = @book.entry_for(full)
   Split { recall, allocations, is_full: true }
@@ -263,9 +290,28 @@ pub fn Journal.commit(edit self, take split: Split) fails Refusal | Damage | io.
     }
   }
 
-  claim if fails Refusal(_) { not @book.accepts(:recall(entry)) }
-  claim if fails Refusal(why) {
-    is_true_of_id(why, entry.recall.id, entry.recall, @book.recall(entry.recall.id)?.recall)
+  claim if fails Refusal(why) and not old split.is_full {
+    not @book.accepts(:recall(entry))
+      and is_true_of_id(why, entry.recall.id, entry.recall, @book.recall(entry.recall.id)?.recall)
+  }
+
+  claim if fails Refusal(why) and old split.is_full {
+    not @book.accepts_as_full(entry)
+      and @book.is_true_of_full_id(why, full_form(entry.recall))
+      and why is :duplicate_id(_) | :id_clash(_) | :stale
+  }
+
+  claim before Journal.add(journal, _) {
+    not old split.is_full or journal.book.accepts_as_full(entry)
+  }
+
+  // A full recall leaves no share out, and from then on it counts as recorded.
+  claim if succeeds and old split.is_full {
+    @book.has_full(full_form(entry.recall)) and every id: Text {
+      if @book.loan(id) is some(state) and state.loan.security == entry.recall.security {
+        state.recalled == state.open
+      }
+    }
   }
 
   claim if fails Refusal(_) or fails Damage(_) { entry_files.save never called }

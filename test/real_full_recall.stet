@@ -3,7 +3,7 @@
 
 import grants
 import io
-import recalls { FullRecall, Journal, Loan }
+import recalls { FullRecall, Journal, Loan, Refusal }
 import time { Date }
 
 const folder: Path = "tmp/real_full_recall"
@@ -11,7 +11,7 @@ const folder: Path = "tmp/real_full_recall"
 // Returns false if the full recall is already recorded.
 fn recall_all(edit journal: Journal) -> Bool {
   full = FullRecall { id: "F", security: "ACME", lot_size: 100 }
-  split = journal.split_full(full) catch :duplicate_id(_) { return false }
+  split = journal.split_full(full) catch Refusal.duplicate_id(_) { return false }
   journal.commit(take split)
   true
 }

@@ -74,8 +74,7 @@ test "the first marked entry that's absent is the one reported" (
   lost = List.filled_by(history, at => at + 1).filter(number => is_lost[number - 1])
   for number in lost { io.rename(path_of(number), "backup{number}") }
 
-  // An open journal only goes back to the files that it has read if it finds a later fault.
-  if lost.any(number => way is not :check or number >= read) {
+  if not lost.is_empty() {
     expect book_by(way, edit writer, mark) fails Damage { number, fault: :missing }
       and number == lost[0]
   }

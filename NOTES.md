@@ -20,6 +20,7 @@
 14. What a loan owes is exactly what's unpaid on its allocations, and none of those is ever below 0.
 15. Just after a full recall is committed, every loan in its security owes all that it has open.
 16. Repeating a full recall under the same id never recalls anything more.
+17. A journal that passes a check could be reopened with that mark at that moment.
 
 ## Other rules
 - The oldest loan gives all the whole lots it can, then the next oldest, and so on. A recall isn't spread pro rata.

@@ -70,9 +70,20 @@ pub fn Journal.open(take folder: grants.Writable, mark: Mark = empty_mark) -> Jo
     any entry_files.last_number(_) returned count { result.book.size() == count }
   }
 
+  (book, chain) = open_entries(folder, mark)
+  Journal { folder, chain, book }
+}
+
+// All that opening asks of the folder, which a check asks too.
+fn open_entries(folder: grants.Writable, mark: Mark) -> (Book, Chain) {
+  claim if succeeds { result.0.has_had(mark) }
+  claim if succeeds {
+    any entry_files.last_number(_) returned count { result.0.size() == count }
+  }
+
   (book, chain) = read_entries(folder.readable, (_, _) => {}, mark)
   if book.size() > 0 { entry_files.make_durable(folder, book.size()) }
-  Journal { folder, chain, book }
+  (book, chain)
 }
 
 // Rebuilds the state without writing anything, as an auditor would. Each entry is checked against
@@ -170,21 +181,22 @@ pub fn Journal.refresh(edit self) fails Damage | io.Error uses files {
   }
 }
 
-// Catches up, and then fails as `open` would unless the journal begins with the entries that `mark`
-// stands for. It only goes back to the files that it had already read if it's going to fail.
+// Catches up, and then reads the whole folder again. It fails as opening it with `mark` would, or
+// else if this journal can't catch up with the entries that `mark` stands for.
 pub fn Journal.check_mark(edit self, mark: Mark) fails Damage | io.Error uses files {
   claim if succeeds { @book.has_had(mark) and @book.size() >= mark.size }
-  claim succeeds == (Journal.refresh returned _ and @book.has_had(mark))
+  claim succeeds
+    == (open_entries(mark: mark) returned _ and Journal.refresh returned _ and @book.has_had(mark))
   claim never uses files except [files.read, entry_files.make_durable]
 
-  {
-    @refresh()
-    check_against(@book, mark)
-  } catch Damage(damage) {
-    // Damage names the first entry at fault, which may be one that was read before.
-    _ = read_entries(@folder.readable, (_, _) => {}, mark)
-    fail damage
+  @refresh() catch failure {
+    // Opening finds the first entry at fault, which may be one that was read before.
+    _ = open_entries(@folder, mark)
+    fail failure
   }
+
+  _ = open_entries(@folder, mark)
+  check_against(@book, mark)
 }
 
 pub fn Journal.record_loan(edit self, loan: Loan) fails Refusal | Damage | io.Error uses files {

@@ -423,9 +423,10 @@ fn compare(steps: [Step], scale: Scale) {
   journal.refresh()
   expect Journal.open(grants.fake_folder()).book == journal.book
 
-  // There was one mark for each length of the history, and they all still pass.
+  // There was one mark for each length of the history, and they still pass. A check reads the whole
+  // folder, so a long history has evenly spaced ones checked, ending with the newest.
   expect marks.size == model.recorded.size + 1
-  for mark in marks { other.check_mark(mark) }
+  for run in marks.chunks(marks.size.ceil_div(32)) { other.check_mark(run[run.size - 1]) }
 }
 
 test "the journal agrees with the model" (steps: List<Step>, scale: Scale) { compare(steps, scale) }

@@ -1,10 +1,12 @@
-// Tests what a check says of an open journal whose folder has gone wrong.
+// Tests what a check says of an open journal whose folder has gone wrong, and what the journal does
+// once one has failed.
 
 import grants
 import io
-import recalls { Damage, Journal, Mark }
+import recalls { Allocation, Damage, Journal, Mark }
 import system { FakeDisk }
-import ../samples { loan_of }
+import ../samples { loan_of, recall_of }
+import ./calls { Call, make, recall, recall_all }
 
 with Fs, Disk, FileInfo, FileControl = FakeDisk.new()
 
@@ -22,19 +24,106 @@ fn two_loans() -> Journal {
   journal
 }
 
-test "a check fails once an entry that was read earlier is emptied or deleted" {
+fn move_out(number: Int) { io.rename(path_of(number), "backup{number}") }
+
+fn put_back(number: Int) { io.rename_new("backup{number}", path_of(number)) }
+
+test "shares aren't recalled again after a check has found their recall missing" {
+  var journal = two_loans()
+  lent = journal.book.mark()
+  recall_all(edit journal, "F1")
+  recalled = journal.book.mark()
+  move_out(3)
+
+  journal = reopen()
+  lost = Damage { number: 3, fault: :missing }
+  expect journal.check_mark(recalled) fails Damage(damage) and damage == lost
+  for call in Call.all {
+    expect make(edit journal, call) fails Damage(damage) and damage == lost
+  }
+
+  expect io.list_names("desk").size == 2
+
+  journal.refresh()
+  journal.check_mark(lent)
+  expect recall_all(edit journal, "F2") fails Damage(damage) and damage == lost
+
+  put_back(3)
+  expect recall_all(edit journal, "F2") fails :cannot_split(0)
+  journal.record_loan(loan_of("L3", 6, 100))
+  expect journal.book.size() == 4 and reopen().book == journal.book
+}
+
+test "a split isn't committed after a failed check, until the folder is opened again" {
+  var journal = two_loans()
+  foreign = write_history("theirs")[2]
+  split = journal.split(recall_of("R1", 100))
+  expect split.allocations == [Allocation { loan: "L1", quantity: 100 }]
+  expect journal.check_mark(foreign) fails Damage { number: 2, fault: :unreadable(_) }
+  expect journal.commit(take split) fails Damage { number: 2, fault: :unreadable(_) }
+  expect journal.book.loan("L1") is some(state) and state.open == 300 and state.recalled == 0
+
+  journal = reopen()
+  recall(edit journal, "R1")
+  expect journal.book.size() == 3
+}
+
+test "nothing is recalled while a check finds an entry that was read earlier emptied or deleted" {
   var journal = two_loans()
   mark = journal.book.mark()
   original = io.read(path_of(1))
 
   io.save(path_of(1), "")
   expect journal.check_mark(mark) fails Damage { number: 1, fault: :unreadable(_) }
+  expect recall_all(edit journal, "F1") fails Damage { number: 1, fault: :unreadable(_) }
 
   io.remove(path_of(1))
   expect journal.check_mark(mark) fails Damage { number: 1, fault: :missing }
+  expect recall_all(edit journal, "F1") fails Damage { number: 1, fault: :missing }
 
   io.save(path_of(1), original)
-  journal.check_mark(mark)
+  if each(false, true) { journal.check_mark(mark) }
+  recall_all(edit journal, "F1")
+  expect reopen().book.recall("F1")?.allocations
+    == [Allocation { loan: "L1", quantity: 300 }, Allocation { loan: "L2", quantity: 600 }]
+}
+
+test "nothing is written into a long gap that a check has found" {
+  var journal = two_loans(), other = reopen()
+  mark = journal.book.mark()
+  recall_all(edit other, "F1")
+  for at in 0..17 { other.record_loan(loan_of("Z{at}", 6, 100, "ZINC")) }
+  for number in 3..=19 { move_out(number) }
+
+  changes = Fs.changes_tried
+  expect journal.check_mark(mark) fails Damage { number: 3, fault: :missing }
+  expect recall_all(edit journal, "F2") fails Damage { number: 3, fault: :missing }
+  expect Fs.changes_tried == changes
+
+  for number in 3..=19 { put_back(number) }
+  expect recall_all(edit journal, "F2") fails :cannot_split(0)
+}
+
+test "every mark that has failed has to pass before anything is recorded" {
+  var journal = two_loans()
+  recall_all(edit journal, "F1")
+  older = journal.book.mark()
+  journal.record_loan(loan_of("Z1", 6, 100, "ZINC"))
+  newer = journal.book.mark()
+  for number in 3..=4 { move_out(number) }
+
+  journal = reopen()
+  for mark in each([newer, older], [older, newer]) {
+    expect journal.check_mark(mark) fails Damage { number: 3, fault: :missing }
+  }
+
+  put_back(3)
+  if each(true, false) { journal.check_mark(older) }
+  expect journal.record_loan(loan_of("L3", 6, 100)) fails Damage { number: 4, fault: :missing }
+
+  put_back(4)
+  journal.record_loan(loan_of("L3", 6, 100))
+  expect journal.book.size() == 5 and reopen().book == journal.book
 }
 
 const history = 5

@@ -130,13 +130,3 @@ test "a damaged entry is reported before a later marked one that's absent" {
   io.remove(path_of(4))
   expect book_by(each(Way.all), edit writer, mark) fails Damage { number: 2, fault: :unreadable(_) }
 }
-
-test "a journal that has failed a check against a mark can still record" {
-  var writer = extend(1, "old")
-  mark = extend(2, "old").book.mark()
-  io.remove(path_of(2))
-  expect writer.check_mark(mark) fails Damage { number: 2, fault: :missing }
-
-  writer.record_loan(loan_of("new", 1, 100))
-  expect reopen().book.size() == 2
-}

@@ -3,7 +3,7 @@
 
 import grants
 import io
-import recalls { Allocation, Damage, Journal, Mark }
+import recalls { Allocation, Damage, Journal, Mark, Refusal }
 import system { FakeDisk }
 import ../samples { loan_of, recall_of }
 import ./calls { Call, make, recall, recall_all }
@@ -171,11 +171,12 @@ fn having_read(read: Count) -> Journal {
   journal
 }
 
-type Failure = damage(Damage) | disk(io.Error)
+type Failure = refusal(Refusal) | damage(Damage) | disk(io.Error)
 
-fn failure_of(call: fn() fails Damage | io.Error) -> Failure? {
+fn failure_of(call: fn() fails Refusal | Damage | io.Error) -> Failure? {
   call() catch failure {
     return match failure {
+      Refusal(why) => Failure.refusal(why)
       Damage(damage) => Failure.damage(damage)
       io.Error(error) => Failure.disk(error)
     }
@@ -189,6 +190,10 @@ fn failure_to_open(mark: Mark) -> Failure? {
 }
 
 // A folder that opens may still not be the one that this journal read, which a refresh reports.
+fn failure_due_to_check(edit journal: Journal, mark: Mark) -> Failure? {
+  failure_to_open(mark) else failure_of(() => journal.refresh())
+}
+
 test "a check fails as opening would, and otherwise as a refresh would" (
   read: Count,
   marked: Count,
@@ -202,8 +207,7 @@ test "a check fails as opening would, and otherwise as a refresh would" (
   var journal = having_read(read)
   for (number, fate) in [first, second] { befall(number, fate) }
 
-  expect failure_of(() => journal.check_mark(mark))
-    == (failure_to_open(mark) else failure_of(() => journal.refresh()))
+  expect failure_of(() => journal.check_mark(mark)) == failure_due_to_check(edit journal, mark)
 }
 
 test "a check fails as opening would on a disk that can't sync" {
@@ -212,4 +216,51 @@ test "a check fails as opening would on a disk that can't sync" {
   Fs.syncs_before_failure = 0
   expect failure_to_open(mark) is some(:disk(_))
   expect failure_of(() => journal.check_mark(mark)) == failure_to_open(mark)
+}
+
+type Mishap = none_at_all | befall(Number, Fate) | restore(size: Count)
+
+// Something happens to the folder, a mark may be checked, and then the desk makes a call.
+data Round { mishap: Mishap, marked: Count?, is_mark_ours: Bool, call: Call }
+
+fn suffer(mishap: Mishap) {
+  match mishap {
+    :none_at_all => {}
+    :befall(number, fate) => befall(number, fate)
+    :restore(size) => {
+      io.remove_tree("desk")
+      io.make_folders("desk")
+      for number in 1..=size { befall(number, :restored) }
+    }
+  }
+}
+
+test "a call fails as a failed check would, for just as long as that check would" (
+  read: Count,
+  rounds: [Round; 4],
+) {
+  ours = write_history("ours")
+  theirs = write_history("theirs")
+  var journal = having_read(read), failed = List<Mark>()
+  for round in rounds {
+    suffer(round.mishap)
+    if round.marked is some(marked) {
+      mark = if round.is_mark_ours { ours[marked] } else { theirs[marked] }
+      failure = failure_of(() => journal.check_mark(mark))
+      if failure is some(:damage(_)) { failed.push_unique(mark) }
+      if failure is none { failed.retain(other => other != mark) }
+    }
+
+    while failed.first() is some(mark) and failure_due_to_check(edit journal, mark) is none {
+      _ = failed.remove(0)
+    }
+
+    files = Fs.files
+    failure = failure_of(() => make(edit journal, round.call))
+    if failed.first() is some(mark) {
+      expect failure == failure_due_to_check(edit journal, mark) and Fs.files == files
+    } else if failure is some(:damage(_) | :disk(_)) {
+      expect failure == failure_of(() => journal.refresh())
+    }
+  }
 }

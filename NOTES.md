@@ -2,6 +2,7 @@
 
 ## Open questions about the spec
 1. **May a full recall take an odd lot from a loan that isn't its last?** It has to ask each loan for all that's unrecalled, but rule 3 and SPEC.md let only the last allocation be an odd lot. Rule 3 is kept, so with lots of 100, an older loan of 150 and a newer one of 100, a full recall is `:cannot_split(200)`. The desk can give a lot size of 1, or recall `most` shares and then try again. Allowing it would take an exception to rule 3, and a new kind of entry that earlier versions couldn't read.
+2. **Should a check that fails with `io.Error` stop the journal too?** Only one that fails with `Damage` does, since an I/O error gives no verdict on the journal. So if an old entry's file can't be read at all, as with a bad sector, the check fails but the journal still records. Stopping it would also change what its calls report after a check on a folder that has gone.
 
 ## Rules that must always hold
 1. A recall's allocations add up to exactly its quantity, or the recall is refused.
@@ -21,6 +22,7 @@
 15. Just after a full recall is committed, every loan in its security owes all that it has open.
 16. Repeating a full recall under the same id never recalls anything more.
 17. A journal that passes a check could be reopened with that mark at that moment.
+18. A journal that has failed a check with `Damage` splits, commits and records nothing while that check would still fail.
 
 ## Other rules
 - The oldest loan gives all the whole lots it can, then the next oldest, and so on. A recall isn't spread pro rata.
@@ -43,7 +45,8 @@
 - A file that doesn't follow the entries before it is `Damage` with the fault `:unreadable`. The number is that file's, though an earlier one may be the stranger.
 - Sound entries that aren't the marked ones are `Damage` with the fault `:unreadable` too. A replay stops there, before it visits the mark's last entry.
 - If one marked entry is damaged and a later one is absent, the earlier fault is reported.
-- A failed check against a mark doesn't stop that journal from recording.
+- If several checks have failed and still would, a call fails as the one that failed first would.
+- A failed check is forgotten once it passes, whether the caller or a later call repeats it. Damage after that needs a new check to stop the journal.
 - A mark has to be given exactly as it was printed, with no spaces or line break around it.
 - The mark of an empty journal fits every journal.
 - A stored entry that repeats an id is `Damage` with the fault `:against_rules`, whether or not its other fields are the same.

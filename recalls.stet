@@ -46,7 +46,12 @@ pub type Damage = entry_files.Damage
 pub type Fault = entry_files.Fault
 
 // `book` is the state as of the last call. Other writers may have added entries since.
-pub unique type Journal { folder: grants.Writable, chain: Chain, pub readonly book: Book }
+pub unique type Journal {
+  folder: grants.Writable,
+  chain: Chain,
+  pub readonly book: Book,
+  failed_marks: List<Mark> = [],  // These failed a check with Damage, and haven't passed one since.
+}
 
 // A proposed split of a recall, which has to be given to `Journal.commit` or cancelled. It reserves
 // no shares.
@@ -183,20 +188,37 @@ pub fn Journal.refresh(edit self) fails Damage | io.Error uses files {
 
 // Catches up, and then reads the whole folder again. It fails as opening it with `mark` would, or
 // else if this journal can't catch up with the entries that `mark` stands for.
+//
+// Once it has failed with Damage, every split, commit and recording makes the same check first,
+// until it passes.
 pub fn Journal.check_mark(edit self, mark: Mark) fails Damage | io.Error uses files {
   claim if succeeds { @book.has_had(mark) and @book.size() >= mark.size }
   claim succeeds
     == (open_entries(mark: mark) returned _ and Journal.refresh returned _ and @book.has_had(mark))
   claim never uses files except [files.read, entry_files.make_durable]
 
-  @refresh() catch failure {
-    // Opening finds the first entry at fault, which may be one that was read before.
+  {
+    @refresh() catch failure {
+      // Opening finds the first entry at fault, which may be one that was read before.
+      _ = open_entries(@folder, mark)
+      fail failure
+    }
+
     _ = open_entries(@folder, mark)
-    fail failure
+    check_against(@book, mark)
+  } catch Damage(damage) {
+    @failed_marks.push_unique(mark)
+    fail damage
   }
 
-  _ = open_entries(@folder, mark)
-  check_against(@book, mark)
+  @failed_marks.retain(failed => failed != mark)
+}
+
+// Comes before every split, commit and recording. It repeats the checks that have failed, in the
+// order that they did, and catches up.
+fn Journal.get_ready(edit self) fails Damage | io.Error {
+  for mark in copy @failed_marks { @check_mark(mark) }
+  @refresh()
 }
 
 pub fn Journal.record_loan(edit self, loan: Loan) fails Refusal | Damage | io.Error uses files {
@@ -211,7 +233,7 @@ pub fn Journal.record_loan(edit self, loan: Loan) fails Refusal | Damage | io.Er
   claim if fails Refusal(why) { is_true_of_id(why, loan.id, loan, @book.loan(loan.id)?.loan) }
   claim if fails Refusal(_) or fails Damage(_) { entry_files.save never called }
 
-  @refresh()
+  @get_ready()
   @add(:loan(loan))
 }
 
@@ -246,7 +268,7 @@ pub fn Journal.split(edit self, recall: Recall) -> Split fails Refusal | Damage 
   claim never uses files except [files.read, entry_files.make_durable]
   claim entry_files.save never called
 
-  @refresh()
+  @get_ready()
   Split { recall, allocations: @book.allocations_for(recall), is_full: false }
 }
 
@@ -278,7 +300,7 @@ pub fn Journal.split_full(edit self, full: FullRecall) -> Split fails Refusal | 
   claim never uses files except [files.read, entry_files.make_durable]
   claim entry_files.save never called
 
-  @refresh()
+  @get_ready()
   RecallEntry { recall, allocations } = @book.entry_for(full)
   Split { recall, allocations, is_full: true }
 }
@@ -330,7 +352,7 @@ pub fn Journal.commit(edit self, take split: Split) fails Refusal | Damage | io.
 
   Split { recall, allocations, is_full } = take split
   proposed = RecallEntry { recall, allocations }
-  @refresh()
+  @get_ready()
   if is_full { @book.check_full(proposed) }
   @add(:recall(proposed))
 }
@@ -355,7 +377,7 @@ pub fn Journal.record_return(edit self, returned: Return) -> List<Settlement>
 
   claim if fails Refusal(_) or fails Damage(_) { entry_files.save never called }
 
-  @refresh()
+  @get_ready()
   settlements = @book.settlements_for(returned)
   @add(:returned(ReturnEntry { returned, settlements }))
   settlements
@@ -379,7 +401,7 @@ pub fn Journal.record_withdrawal(edit self, withdrawal: Withdrawal) -> List<Rele
 
   claim if fails Refusal(_) or fails Damage(_) { entry_files.save never called }
 
-  @refresh()
+  @get_ready()
   releases = @book.releases_for(withdrawal)
   @add(:withdrawal(WithdrawalEntry { withdrawal, releases }))
   releases

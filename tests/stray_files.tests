@@ -1,0 +1,37 @@
+// Tests a journal whose folder has other files in it.
+
+import grants
+import io
+import recalls { Damage, Journal }
+import system { FakeDisk }
+import ../samples { loan_of }
+import ./calls { recall_all }
+
+with Fs, Disk, FileInfo, FileControl = FakeDisk.new()
+
+fn reopen() -> Journal { Journal.open(grants.fake_folder()) }
+
+fn two_loans() -> Journal {
+  var journal = reopen()
+  journal.record_loan(loan_of("L1", 4, 300))
+  journal.record_loan(loan_of("L2", 5, 600))
+  journal
+}
+
+test "date-stamped files are ignored and left alone" {
+  var journal = two_loans()
+  names = ["202701071200.json", "070120271200.json", "20270107120000.json"]
+  for name in names { io.save("./{name}", "\{}") }
+
+  expect reopen().book.size() == 2
+  expect recalls.replay(grants.fake_folder().readable, (_, _) => {}).size() == 2
+  journal.check_mark(journal.book.mark())
+  expect journal.book.size() == 2
+
+  recall_all(edit journal, "F1")
+  expect reopen().book.size() == 3 and io.exists("000000000003.json")
+  for name in names { expect io.read_text("./{name}") == "\{}" }
+
+  io.save("000000000009.json", "\{}")
+  expect reopen() fails Damage { number: 4, fault: :missing }
+}

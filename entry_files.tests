@@ -117,3 +117,42 @@ test "damage names its file" {
   expect Damage { number: 7, fault: :against_rules(:stale) }.text()
     == "000000000007.json breaks the rules: the shares aren't divided as the balances now call for"
 }
+
+// The rule for entries' names, by their spelling.
+fn is_entry_name(name: Str) -> Bool {
+  name.strip_suffix(".json") is some(digits)
+    and digits.size == 12
+    and digits.bytes.all(byte => byte.is_digit())
+    and "000000000001" <= digits <= "009999999999"
+}
+
+type Digit = Int where 0 <= it <= 9
+type Width = Int where 0 <= it <= 21
+
+test "a file is taken for an entry exactly when its name is in the range" (
+  leading: Digit,
+  rest: List<Digit>,
+  width: Width,
+) {
+  folder = grants.fake_folder()
+  digits = ("{leading}" + rest.map(digit => "{digit}").join("")).pad_end(width, '0')
+  name = digits.first_bytes(width).pad_start(12, '0') + ".json"
+  folder.save(name, "")
+  expect (last_number(folder.readable) > 0) == is_entry_name(name)
+}
+
+test "listing, looking ahead and saving agree on where the names end" {
+  folder = grants.fake_folder()
+  number = each(9_999_999_998..=10_000_000_001)
+  name = "{number.zero_pad(12)}.json"
+  _ = save(folder, number, :loan(loan_of("L1", 4, 250)), Chain {}) catch error {
+    expect error.reason is :full
+    Chain {}
+  }
+
+  expect folder.readable.exists(name) == is_entry_name(name)
+
+  folder.save(name, "")
+  expect last_number(folder.readable) == if is_entry_name(name) { number } else { 0 }
+  expect reaches(folder.readable, number - each(0, 1, 16, 1 << 30)) == is_entry_name(name)
+}

@@ -51,6 +51,6 @@
 - The mark of an empty journal fits every journal.
 - A stored entry that repeats an id is `Damage` with the fault `:against_rules`, whether or not its other fields are the same.
 - A link to nothing in an entry's place is `Damage` with the fault `:missing`.
-- Files in the folder that aren't named like entries are ignored. A name of 12 or more digits, such as 202701071200.json, is taken for an entry, so opening reports the entries before it as missing.
+- Any file whose name is in the entries' range is taken for one, whatever it holds. So a stray 000000000009.json makes opening report the first absent entry before it.
 - Replay works out each split, settlement and release again, and refuses an entry that differs. So a change to those rules has to keep the old ones for old entries.
 - Callers keep marks, so the same entries have to keep the same mark. It's worked out from each entry's JSON as this package would write it.

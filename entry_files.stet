@@ -38,12 +38,15 @@ pub data Chain {
   is_linked: Bool = false,  // Once a file has an `earlier_crc32`, every later one has to.
 }
 
+// Names with higher numbers, such as the date stamp 202701071200.json, aren't entries.
+const max_number = 9_999_999_999
+
 fn file_name(number: Int) -> Text { "{number.zero_pad(12)}.json" }
 
 // Returns none for any other file, such as a temporary one that a crash left.
 fn number_in(name: Str) -> Int? {
   number = try (try name.strip_suffix(".json")).to_int()
-  if number >= 1 and file_name(number) == name { number } else { none }
+  if 1 <= number <= max_number and file_name(number) == name { number } else { none }
 }
 
 // Returns a file's contents, and the chain that ends with it.
@@ -111,7 +114,7 @@ pub fn reaches(folder: grants.Readable, number: Int) -> Bool {
   proved require number <= Int.max_value() - farthest_entry
 
   var ahead = 0
-  while ahead <= farthest_entry {
+  while ahead <= farthest_entry and number + ahead <= max_number {
     if folder.exists(file_name(number + ahead)) { return true }
     ahead = if ahead < nearby_entries { ahead + 1 } else { ahead * 2 }
   }
@@ -140,6 +143,8 @@ fn read_file(folder: grants.Readable, number: Int) -> List<u8> {
 // gets `:busy` while the winner is saving, so it gets the same once the winner has finished.
 pub fn save(folder: grants.Writable, number: Int, entry: Entry, earlier: Chain) -> Chain {
   claim if succeeds { grants.Writable.save_new returned _ }
+
+  if number > max_number { fail io.Error { path: file_name(number), reason: :full } }
 
   (contents, chain) = encode(number, entry, earlier)
   folder.save_new(file_name(number), contents) catch error {

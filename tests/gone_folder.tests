@@ -1,10 +1,11 @@
 // Tests an open journal whose folder has gone.
 
+import file_details
 import grants
 import io
-import recalls { Journal }
+import recalls { Damage, Journal }
 import system { FakeDisk }
-import ../samples { loan_of }
+import ../samples { loan_of, recall_of }
 import ./calls { Call, make, recall_all }
 
 with Fs, Disk, FileInfo, FileControl = FakeDisk.new()
@@ -28,4 +29,56 @@ test "a folder that has gone doesn't look like nothing to recall" {
   expect journal.refresh() fails io.Error { reason: :missing, .. }
   expect journal.check_mark(journal.book.mark()) fails io.Error { reason: :missing, .. }
   expect not io.exists(folder)
+}
+
+type Going = removed | moved | parent_removed | linked_to_nothing
+type Use = call(Call) | commit | refresh | check
+
+fn lose_folder(going: Going) {
+  match going {
+    :removed => io.remove_tree(folder)
+    :moved => io.rename(folder, "elsewhere")
+    :parent_removed => io.remove_tree("desks")
+    :linked_to_nothing => {
+      io.remove_tree(folder)
+      file_details.make_symlink("nowhere", folder)
+    }
+  }
+}
+
+// A journal with no entries has no split of its own to commit, so this commits one of `other`'s.
+fn use_after(going: Going, use: Use, edit journal: Journal, edit other: Journal) {
+  split = other.split(recall_of("R1", 100))
+  lose_folder(going) catch _ { panic("the disk doesn't fail") }
+  if use is :commit { return journal.commit(take split) }
+
+  split.cancel()
+  match use {
+    :call(call) => make(edit journal, call)
+    :check => journal.check_mark(journal.book.mark())
+    else => journal.refresh()
+  }
+}
+
+test "however its folder goes, a journal fails as opening does, or names the last entry it read" (
+  going: Going,
+  use: Use,
+  has_read: Bool,
+) {
+  io.make_folders(folder)
+  var journal = reopen(), other = reopen()
+  other.record_loan(loan_of("L1", 4, 300))
+  if has_read { journal.refresh() }
+
+  if has_read and use is not :check {
+    expect use_after(going, use, edit journal, edit other) fails Damage {
+      number: 1,
+      fault: :missing,
+    }
+  } else {
+    expect use_after(going, use, edit journal, edit other) fails io.Error(error)
+      and error == io.Error { path: ".", reason: :missing }
+  }
+
+  expect reopen() fails io.Error(error) and error == io.Error { path: ".", reason: :missing }
 }

@@ -23,6 +23,7 @@
 16. Repeating a full recall under the same id never recalls anything more.
 17. A journal that passes a check could be reopened with that mark at that moment.
 18. A journal that has failed a check with `Damage` splits, commits and records nothing while that check would still fail.
+19. A folder that has gone is never taken for an empty journal.
 
 ## Other rules
 - The oldest loan gives all the whole lots it can, then the next oldest, and so on. A recall isn't spread pro rata.

@@ -133,6 +133,11 @@ pub fn check_last(folder: grants.Readable, number: Int, chain: Chain) {
   }
 }
 
+// Fails as listing the folder would if it has gone. Looking for a file in it doesn't tell.
+pub fn check_folder(folder: grants.Readable) {
+  if folder.stat(".") is none { fail io.Error { path: ".", reason: :missing } }
+}
+
 fn read_file(folder: grants.Readable, number: Int) -> List<u8> {
   folder.read(file_name(number)) catch io.Error { reason: :missing, .. } {
     fail Damage { number, fault: :missing }

@@ -178,12 +178,15 @@ pub fn Journal.refresh(edit self) fails Damage | io.Error uses files {
 
   loop {
     number = @book.size() + 1
-    if not entry_files.reaches(@folder.readable, number) { return }
+    if not entry_files.reaches(@folder.readable, number) { break }
     (entry, longer) = entry_files.load(@folder.readable, number, @chain)
     entry_files.make_durable(@folder, number)
     apply_stored(edit @book, number, entry)
     @chain = longer
   }
+
+  // A folder that has gone has no entries either. This comes last, in case it went just now.
+  if @book.size() == 0 { entry_files.check_folder(@folder.readable) }
 }
 
 // Catches up, and then reads the whole folder again. It fails as opening it with `mark` would, or

@@ -2,8 +2,9 @@
 // recalls, returns and withdrawals in a folder that the caller hands over.
 //
 // A call that fails with a Refusal or Damage has recorded nothing. One that fails with an io.Error
-// may have, so make the same call again: `:duplicate_id` then says that it had, and `:id_clash`
-// that something else has the id. When writers race, the loser's io.Error has the reason `:busy`.
+// may have, so pause and make the same call again, a limited number of times: `:duplicate_id` then
+// says that it had, and `:id_clash` that something else has the id. When writers race, the loser's
+// io.Error has the reason `:busy`. README.md says what to do if that lasts.
 
 pub module
 

@@ -1,13 +1,12 @@
 # Notes
 
 ## Open questions about the spec
-1. **May a full recall take an odd lot from a loan that isn't its last?** It has to ask each loan for all that's unrecalled, but rule 3 and SPEC.md let only the last allocation be an odd lot. Rule 3 is kept, so with lots of 100, an older loan of 150 and a newer one of 100, a full recall is `:cannot_split(200)`. The desk can give a lot size of 1, or recall `most` shares and then try again. Allowing it would take an exception to rule 3, and a new kind of entry that earlier versions couldn't read.
-2. **Should a check that fails with `io.Error` stop the journal too?** Only one that fails with `Damage` does, since an I/O error gives no verdict on the journal. So if an old entry's file can't be read at all, as with a bad sector, the check fails but the journal still records. Stopping it would also change what its calls report after a check on a folder that has gone.
+1. **Should a check that fails with `io.Error` stop the journal too?** Only one that fails with `Damage` does, since an I/O error gives no verdict on the journal. So if an old entry's file can't be read at all, as with a bad sector, the check fails but the journal still records. Stopping it would also change what its calls report after a check on a folder that has gone.
 
 ## Rules that must always hold
 1. A recall's allocations add up to exactly its quantity, or the recall is refused.
 2. No loan is recalled beyond its open quantity, however many recalls name it.
-3. Every allocation except the last is a multiple of the lot size.
+3. Every allocation except the last is a multiple of the lot size, in a full recall too.
 4. A split never takes from a newer loan while an older one has a whole lot left to give.
 5. A return never settles a newer recall while an older one in that security is outstanding.
 6. What the borrowers owe in a security is exactly what its recalls are waiting for.
@@ -29,6 +28,7 @@
 - The oldest loan gives all the whole lots it can, then the next oldest, and so on. A recall isn't spread pro rata.
 - Each security has one queue of recalls. So shares from a borrower who was named only in a newer recall settle the older one. That borrower owes less, and the late borrower still owes in full.
 - No older loan moves to the end to take the odd lot. With lots of 100, an older loan of 150 and a newer one of 100, a recall of 250 is refused, and the refusal says that 200 is the most.
+- A full recall gets no exception for odd lots. With those same loans, it's `:cannot_split(200)`.
 - Shares that nobody recalled settle nothing. They reduce their loan, and the recall waits for the borrowers who were asked.
 - Loans that were opened on the same date are recalled in the order they were recorded.
 - A loan that has less than a lot to give is passed over, unless it can finish the recall.
@@ -40,6 +40,7 @@
 - A withdrawal releases unpaid shares from its recall's last allocation back to the first, and then from the earlier recalls in that security, newest first, whether they're waiting or not.
 - Released shares are like any that were never recalled. No recall is split again, so an older loan may then have whole lots free while a newer one still owes.
 - Loans, recalls, returns and withdrawals each have their own ids, which are compared exactly, and stay taken after a loan closes or a recall is settled or withdrawn. A cancelled or refused id stays free.
+- Securities are compared exactly, as ids are, so `acme` and `ACME` are two securities.
 - A split that's committed late still goes in if the recall would be split the same way now. For a full recall, that means that a full recall would now have the same allocations. Otherwise it's `:stale`, even if none could now be made.
 - A full recall of more shares than an Int holds is refused with `:cannot_split`, and the largest recall that could be met.
 - An entry is never removed or amended. A withdrawal is a new entry, which leaves its recall's quantity and allocations as they were committed, and can't be undone.

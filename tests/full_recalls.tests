@@ -69,6 +69,16 @@ test "a full recall takes every share in its security, and none in another" {
   expect reopen().book == journal.book and journal.book.size() == 5
 }
 
+test "securities are compared exactly" {
+  var journal = two_loans()
+  other = each("acme", "ACME ", "Acme")
+  expect journal.recall_all(full_recall_of("F1", other)) fails :cannot_split(0)
+
+  journal.record_loan(loan_of("L3", 3, 100, other))
+  expect journal.recall_all(full_recall_of("F1")) == "900: L1 300, L2 600"
+  expect journal.recall_all(full_recall_of("F2", other)) == "100: L3 100"
+}
+
 test "a full recall leaves out what's recalled or returned, and waits behind older recalls" {
   var journal = three_loans()
   expect journal.recall("R1", 400) == "400: L1 300, L2 100"

@@ -170,6 +170,7 @@ pub fn Journal.refresh(edit self) fails Damage | io.Error uses files {
   }
 
   claim if succeeds { apply_stored never failed }
+  claim @failed_marks == old @failed_marks
 
   // If the folder was restored from an older copy, adding to it would leave a gap, or follow
   // entries that this book doesn't have.
@@ -201,6 +202,15 @@ pub fn Journal.check_mark(edit self, mark: Mark) fails Damage | io.Error uses fi
     == (open_entries(mark: mark) returned _ and Journal.refresh returned _ and @book.has_had(mark))
   claim never uses files except [files.read, entry_files.make_durable]
 
+  // Damage is remembered, and only a mark's own check can lift it.
+  claim if fails Damage(_) { @failed_marks.has(mark) }
+  claim if succeeds { not @failed_marks.has(mark) }
+  claim every other: Mark {
+    if other != mark or fails io.Error(_) {
+      @failed_marks.has(other) == (old @failed_marks).has(other)
+    }
+  }
+
   {
     @refresh() catch failure {
       // Opening finds the first entry at fault, which may be one that was read before.
@@ -221,13 +231,36 @@ pub fn Journal.check_mark(edit self, mark: Mark) fails Damage | io.Error uses fi
 // Comes before every split, commit and recording. It repeats the checks that have failed, in the
 // order that they did, and catches up.
 fn Journal.get_ready(edit self) fails Damage | io.Error {
+  claim if succeeds {
+    have_passed(old @failed_marks) and Journal.refresh returned _
+  }
+
+  claim @remembers(old @failed_marks)
+
   for mark in copy @failed_marks { @check_mark(mark) }
   @refresh()
 }
 
+// Whether each of `marks` has passed a check during this call.
+spec fn have_passed(marks: [Mark]) -> Bool {
+  every mark in marks { Journal.check_mark(mark: mark) returned _ }
+}
+
+// Whether those of `marks` that haven't passed will stop the next call too.
+spec fn Journal.remembers(self, marks: [Mark]) -> Bool {
+  every mark in marks {
+    @failed_marks.has(mark) or Journal.check_mark(mark: mark) returned _
+  }
+}
+
 pub fn Journal.record_loan(edit self, loan: Loan) fails Refusal | Damage | io.Error uses files {
   claim never uses files except [files.read, entry_files.make_durable, Journal.add]
-  claim before Journal.add(_, _) { Journal.refresh returned _ }
+  claim before Journal.add(_, _) {
+    Journal.refresh returned _ and have_passed(old @failed_marks)
+  }
+
+  claim if succeeds or fails Refusal(_) { have_passed(old @failed_marks) }
+  claim @remembers(old @failed_marks)
   claim if succeeds { @has_recorded(:loan(loan)) }
   claim if succeeds {
     @book.loan(loan.id) == LoanState { loan, open: loan.quantity, recalled: 0 }
@@ -271,6 +304,8 @@ pub fn Journal.split(edit self, recall: Recall) -> Split fails Refusal | Damage 
 
   claim never uses files except [files.read, entry_files.make_durable]
   claim entry_files.save never called
+  claim if succeeds or fails Refusal(_) { have_passed(old @failed_marks) }
+  claim @remembers(old @failed_marks)
 
   @get_ready()
   Split { recall, allocations: @book.allocations_for(recall), is_full: false }
@@ -303,6 +338,8 @@ pub fn Journal.split_full(edit self, full: FullRecall) -> Split fails Refusal | 
 
   claim never uses files except [files.read, entry_files.make_durable]
   claim entry_files.save never called
+  claim if succeeds or fails Refusal(_) { have_passed(old @failed_marks) }
+  claim @remembers(old @failed_marks)
 
   @get_ready()
   RecallEntry { recall, allocations } = @book.entry_for(full)
@@ -316,7 +353,12 @@ pub fn Journal.commit(edit self, take split: Split) fails Refusal | Damage | io.
   spec entry = RecallEntry { recall: old split.recall, allocations: old split.allocations }
 
   claim never uses files except [files.read, entry_files.make_durable, Journal.add]
-  claim before Journal.add(_, _) { Journal.refresh returned _ }
+  claim before Journal.add(_, _) {
+    Journal.refresh returned _ and have_passed(old @failed_marks)
+  }
+
+  claim if succeeds or fails Refusal(_) { have_passed(old @failed_marks) }
+  claim @remembers(old @failed_marks)
   claim if succeeds { @has_recorded(:recall(entry)) }
   claim if succeeds {
     @book.recall(entry.recall.id) == RecallState {
@@ -368,7 +410,12 @@ pub fn Split.cancel(take self) { Split { .. } = take self }
 pub fn Journal.record_return(edit self, returned: Return) -> List<Settlement>
     fails Refusal | Damage | io.Error uses files {
   claim never uses files except [files.read, entry_files.make_durable, Journal.add]
-  claim before Journal.add(_, _) { Journal.refresh returned _ }
+  claim before Journal.add(_, _) {
+    Journal.refresh returned _ and have_passed(old @failed_marks)
+  }
+
+  claim if succeeds or fails Refusal(_) { have_passed(old @failed_marks) }
+  claim @remembers(old @failed_marks)
   claim if succeeds {
     @has_recorded(:returned(ReturnEntry { returned, settlements: result }))
   }
@@ -392,7 +439,12 @@ pub fn Journal.record_return(edit self, returned: Return) -> List<Settlement>
 pub fn Journal.record_withdrawal(edit self, withdrawal: Withdrawal) -> List<Release>
     fails Refusal | Damage | io.Error uses files {
   claim never uses files except [files.read, entry_files.make_durable, Journal.add]
-  claim before Journal.add(_, _) { Journal.refresh returned _ }
+  claim before Journal.add(_, _) {
+    Journal.refresh returned _ and have_passed(old @failed_marks)
+  }
+
+  claim if succeeds or fails Refusal(_) { have_passed(old @failed_marks) }
+  claim @remembers(old @failed_marks)
   claim if succeeds {
     @has_recorded(:withdrawal(WithdrawalEntry { withdrawal, releases: result }))
   }

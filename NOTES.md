@@ -1,28 +1,23 @@
 # Notes
 
-## Open questions about the spec
-1. **Should a check that fails with `io.Error` stop the journal too?** Only one that fails with `Damage` does, since an I/O error gives no verdict on the journal. So if an old entry's file can't be read at all, as with a bad sector, the check fails but the journal still records. Stopping it would also change what its calls report after a check on a folder that has gone.
-
 ## Rules that must always hold
+Comments in the code cite these by number.
+
 1. A recall's allocations add up to exactly its quantity, or the recall is refused.
 2. No loan is recalled beyond its open quantity, however many recalls name it.
 3. Every allocation except the last is a multiple of the lot size, in a full recall too.
 4. A split never takes from a newer loan while an older one has a whole lot left to give.
-5. A return never settles a newer recall while an older one in that security is outstanding.
-6. What the borrowers owe in a security is exactly what its recalls are waiting for.
-7. Reopening the folder gives back everything that was acknowledged, once each, and nothing that was refused or cancelled.
-8. A loan is open for exactly its own quantity, less what has been returned on it.
-9. A return's settlements add up to exactly the recalled shares that came back.
-10. `:duplicate_id` is given exactly when what was sent is already recorded, and `:id_clash` exactly when something else has its id. Neither records anything. A full recall counts as recorded if the recall under its id has its security and lot size, and left nothing in that security unrecalled when it was committed.
-11. A journal that passes a check against a mark has every entry that it had when the mark was taken.
-12. Every share of a recall is settled, withdrawn or still awaited, and only one of those.
-13. A withdrawal's releases add up to exactly its quantity, and never touch a later recall.
-14. What a loan owes is exactly what's unpaid on its allocations, and none of those is ever below 0.
-15. Just after a full recall is committed, every loan in its security owes all that it has open.
-16. Repeating a full recall under the same id never recalls anything more.
-17. A journal that passes a check could be reopened with that mark at that moment.
-18. A journal that has failed a check with `Damage` splits, commits and records nothing while that check would still fail.
-19. A folder that has gone is never taken for an empty journal.
+5. A return's settlements add up to exactly the recalled shares that came back, and never go to a newer recall while an older one in that security is outstanding.
+6. A withdrawal's releases add up to exactly its quantity, and never touch a later recall.
+7. A loan is open for exactly its own quantity, less what has been returned on it.
+8. Every share of a recall is settled, withdrawn or still awaited, and only one of those.
+9. What a loan owes is exactly what's unpaid on its allocations, none of which is ever below 0. What all the loans in a security owe is exactly what its recalls are waiting for.
+10. Repeating a call under the same id never records or recalls anything more. It's `:duplicate_id` exactly when what was sent is already recorded, and `:id_clash` exactly when something else has its id. A full recall counts as recorded if the recall under its id has its security and lot size, and left nothing in that security unrecalled when it was committed.
+11. Just after a full recall is committed, every loan in its security owes all that it has open.
+12. Reopening the folder gives back everything that was acknowledged, once each, and nothing that was refused or cancelled.
+13. A journal that passes a check against a mark has every entry that it had when the mark was taken, and could be reopened with that mark at that moment.
+14. A journal that has failed a check with `Damage` splits, commits and records nothing while that check would still fail. A check that fails with `io.Error` stops nothing.
+15. A folder that has gone is never taken for an empty journal.
 
 ## Other rules
 - The oldest loan gives all the whole lots it can, then the next oldest, and so on. A recall isn't spread pro rata.

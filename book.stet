@@ -528,7 +528,7 @@ internal spec fn Book.is_true_of_id_in(self, why: Refusal, entry: Entry) -> Bool
   }
 }
 
-// Whether `entry` keeps rules 1 to 5, 9 and 13 of NOTES.md.
+// Whether `entry` keeps rules 1 to 6 of NOTES.md.
 internal spec fn Book.is_lawful(self, entry: Entry) -> Bool {
   match entry {
     :loan(_) => true

@@ -1,10 +1,8 @@
 import io
-import system { FakeDisk }
 import ./samples { loan_of, recall_of }
+import ./tests/desk { new_disk, path_of, reopen }
 
-with Fs, Disk, FileInfo, FileControl = FakeDisk.new()
-
-fn reopen() -> Journal { Journal.open(grants.fake_folder()) }
+with Fs, Disk, FileInfo, FileControl = new_disk()
 
 // Returns a new journal with an older loan "a" of 250 shares, and a newer loan "b" of 300.
 fn two_loans() -> Journal {
@@ -140,25 +138,25 @@ test "an auditor replays the entries in order, with only a right to read" {
 
   var seen = List<(Int, Entry)>()
   changes = Fs.changes_tried
-  book = replay(grants.fake_folder().readable, (number, entry) => seen.push((number, entry)))
+  book = replay(grants.readable("desk"), (number, entry) => seen.push((number, entry)))
   expect book == journal.book and Fs.changes_tried == changes
   expect seen.map(((number, _)) => number) == [1, 2, 3]
   expect seen[0].1 == :loan(loan_of("b", 9, 300))
 }
 
 test "a missing folder isn't taken for an empty journal" {
-  expect Journal.open(grants.writable("nowhere")) fails io.Error { reason: :missing, .. }
+  expect reopen("nowhere") fails io.Error { reason: :missing, .. }
 }
 
 test "a missing entry is reported, and not skipped" {
   _ = two_loans()
-  grants.fake_folder().remove("000000000001.json")
+  io.remove(path_of(1))
   expect reopen() fails Damage { number: 1, fault: :missing }
 }
 
 test "nothing is added to a folder that has lost its newest entries" {
   var journal = two_loans()
-  grants.fake_folder().remove("000000000002.json")
+  io.remove(path_of(2))
   expect journal.record_loan(loan_of("c", 1, 1)) fails Damage { number: 2, fault: :missing }
 }
 
@@ -166,7 +164,7 @@ test "shares aren't recalled again because another writer's recall has lost its 
   var journal = two_loans(), other = reopen()
   other.recall("R1", 500)
   other.record_loan(loan_of("c", 20, 100))
-  grants.fake_folder().remove("000000000003.json")
+  io.remove(path_of(3))
   expect journal.recall("R2", 500) fails Damage { number: 3, fault: :missing }
 }
 
@@ -174,7 +172,7 @@ test "a well-formed entry that breaks the rules is reported" {
   var journal = two_loans()
   allocations: List<Allocation> = [Allocation { loan: "a", quantity: 300 }]
   _ = entry_files.save(
-    grants.fake_folder(),
+    grants.writable("desk"),
     3,
     :recall(RecallEntry { recall: recall_of("R1", 300), allocations }),
     journal.chain,
@@ -187,7 +185,7 @@ test "a well-formed entry that breaks the rules is reported" {
 test "a stored entry that repeats an id is damage" {
   var journal = two_loans()
   (quantity, refusal) = each((250, Refusal.duplicate_id("a")), (251, Refusal.id_clash("a")))
-  _ = entry_files.save(grants.fake_folder(), 3, :loan(loan_of("a", 4, quantity)), journal.chain)
+  _ = entry_files.save(grants.writable("desk"), 3, :loan(loan_of("a", 4, quantity)), journal.chain)
 
   expect reopen() fails Damage { number: 3, fault } and fault == :against_rules(refusal)
   expect journal.refresh() fails Damage { number: 3, fault } and fault == :against_rules(refusal)

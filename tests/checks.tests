@@ -1,21 +1,13 @@
 // Tests what a check says of an open journal whose folder has gone wrong, and what the journal does
 // once one has failed.
 
-import grants
 import io
 import recalls { Allocation, Damage, Journal, Mark, Refusal }
-import system { FakeDisk }
 import ../samples { loan_of, recall_of }
 import ./calls { Call, make, recall, recall_all }
+import ./desk { move_out, new_disk, path_of, put_back, reopen, reopen_with }
 
-with Fs, Disk, FileInfo, FileControl = FakeDisk.new()
-
-fn reopen() -> Journal {
-  io.make_folders("desk")
-  Journal.open(grants.writable("desk"))
-}
-
-fn path_of(number: Int) -> Path { "desk/{number.zero_pad(12)}.json" }
+with Fs, Disk, FileInfo, FileControl = new_disk()
 
 fn two_loans() -> Journal {
   var journal = reopen()
@@ -23,10 +15,6 @@ fn two_loans() -> Journal {
   journal.record_loan(loan_of("L2", 5, 600))
   journal
 }
-
-fn move_out(number: Int) { io.rename(path_of(number), "backup{number}") }
-
-fn put_back(number: Int) { io.rename_new("backup{number}", path_of(number)) }
 
 test "shares aren't recalled again after a check has found their recall missing" {
   var journal = two_loans()
@@ -137,7 +125,7 @@ type Fate = restored | lost | emptied | foreign | made_a_folder
 // Writes a journal of loans, and returns the marks that it has had in turn.
 fn write_history(folder: Path) -> List<Mark> {
   io.make_folders(folder)
-  var journal = Journal.open(grants.writable(folder))
+  var journal = reopen(folder)
   var marks: List<Mark> = [journal.book.mark()]
   for at in 0..history {
     journal.record_loan(loan_of("{folder} {at}", 1, 300))
@@ -149,13 +137,12 @@ fn write_history(folder: Path) -> List<Mark> {
 
 // The folder "ours" has a copy of the desk's journal, and "theirs" has another journal.
 fn befall(number: Int, fate: Fate) {
-  name = "{number.zero_pad(12)}.json"
   if io.exists(path_of(number)) { io.remove_tree(path_of(number)) }
   match fate {
-    :restored => io.save(path_of(number), io.read("ours/{name}"))
+    :restored => io.save(path_of(number), io.read(path_of(number, "ours")))
     :lost => {}
     :emptied => io.save(path_of(number), "")
-    :foreign => io.save(path_of(number), io.read("theirs/{name}"))
+    :foreign => io.save(path_of(number), io.read(path_of(number, "theirs")))
     :made_a_folder => io.make_folders(path_of(number))
   }
 }
@@ -185,9 +172,7 @@ fn failure_of(call: fn() fails Refusal | Damage | io.Error) -> Failure? {
   none
 }
 
-fn failure_to_open(mark: Mark) -> Failure? {
-  failure_of(() => _ = Journal.open(grants.writable("desk"), mark))
-}
+fn failure_to_open(mark: Mark) -> Failure? { failure_of(() => _ = reopen_with(mark)) }
 
 // A folder that opens may still not be the one that this journal read, which a refresh reports.
 fn failure_due_to_check(edit journal: Journal, mark: Mark) -> Failure? {

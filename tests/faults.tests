@@ -4,15 +4,13 @@ import grants
 import io
 import recalls { Damage, Journal, Quantity, Refusal, Return, Withdrawal }
 import sim
-import system { FakeDisk }
 import tasks
 import ../samples { full_recall_of, loan_of, recall_of }
+import ./desk { new_disk, reopen, reopen_with }
 
-with Fs, Disk, FileInfo, FileControl = FakeDisk.new()
+with Fs, Disk, FileInfo, FileControl = new_disk()
 
 const steps = 5
-
-fn reopen() -> Journal { Journal.open(grants.fake_folder()) }
 
 fn commit_recall(edit journal: Journal, id: Str, quantity: Quantity) {
   split = journal.split(recall_of(id, quantity))
@@ -62,7 +60,7 @@ test "a power cut at any point keeps what was acknowledged, and at most one entr
 
   Disk.restart(each(0..6))
   expect acknowledged <= reopen().book.size() <= acknowledged + 1
-  _ = Journal.open(grants.fake_folder(), journal.book.mark())
+  _ = reopen_with(journal.book.mark())
   take_every_step()
   expect_every_step_once()
 }
@@ -304,7 +302,7 @@ test "a full recall that races a new loan takes every loan that's recorded befor
   expect outcomes[1] and outcomes[0] != outcomes[2]
 
   var lent = 0
-  book = recalls.replay(grants.fake_folder().readable, (_, entry) => match entry {
+  book = recalls.replay(grants.readable("desk"), (_, entry) => match entry {
     :loan(loan) => lent += loan.quantity
     else => expect entry is :recall(split) and split.recall.quantity == lent
   })

@@ -1,13 +1,10 @@
 // Tests full recalls, as a caller sees them.
 
-import grants
 import recalls { FullRecall, Journal, Loan, Quantity, Return, Split, Withdrawal }
-import system { FakeDisk }
 import ../samples { full_recall_of, loan_of, recall_of }
+import ./desk { new_disk, reopen }
 
-with Fs, Disk, FileInfo, FileControl = FakeDisk.new()
-
-fn reopen() -> Journal { Journal.open(grants.fake_folder()) }
+with Fs, Disk, FileInfo, FileControl = new_disk()
 
 fn two_loans() -> Journal {
   var journal = reopen()

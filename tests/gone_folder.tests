@@ -1,22 +1,20 @@
 // Tests an open journal whose folder has gone.
 
 import file_details
-import grants
 import io
 import recalls { Damage, Journal }
-import system { FakeDisk }
 import ../samples { loan_of, recall_of }
 import ./calls { Call, make, recall_all }
+import ./desk { new_disk, reopen }
 
-with Fs, Disk, FileInfo, FileControl = FakeDisk.new()
+with Fs, Disk, FileInfo, FileControl = new_disk()
 
+// This is inside another folder, so that its parent can go too.
 const folder: Path = "desks/a"
-
-fn reopen() -> Journal { Journal.open(grants.writable(folder)) }
 
 test "a folder that has gone doesn't look like nothing to recall" {
   io.make_folders(folder)
-  var journal = reopen(), other = reopen()
+  var journal = reopen(folder), other = reopen(folder)
   expect recall_all(edit journal, "F1") fails :cannot_split(0)
 
   other.record_loan(loan_of("L1", 4, 300))
@@ -66,7 +64,7 @@ test "however its folder goes, a journal fails as opening does, or names the las
   has_read: Bool,
 ) {
   io.make_folders(folder)
-  var journal = reopen(), other = reopen()
+  var journal = reopen(folder), other = reopen(folder)
   other.record_loan(loan_of("L1", 4, 300))
   if has_read { journal.refresh() }
 
@@ -80,5 +78,5 @@ test "however its folder goes, a journal fails as opening does, or names the las
       and error == io.Error { path: ".", reason: :missing }
   }
 
-  expect reopen() fails io.Error(error) and error == io.Error { path: ".", reason: :missing }
+  expect reopen(folder) fails io.Error(error) and error == io.Error { path: ".", reason: :missing }
 }

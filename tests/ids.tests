@@ -1,13 +1,10 @@
 // Tests what a caller is told when it sends an id that's already taken.
 
-import grants
 import recalls { Journal, Loan, Recall, Return }
-import system { FakeDisk }
 import ../samples { loan_of, recall_of }
+import ./desk { new_disk, reopen }
 
-with Fs, Disk, FileInfo, FileControl = FakeDisk.new()
-
-fn reopen() -> Journal { Journal.open(grants.fake_folder()) }
+with Fs, Disk, FileInfo, FileControl = new_disk()
 
 fn two_loans() -> Journal {
   var journal = reopen()

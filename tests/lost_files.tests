@@ -1,23 +1,16 @@
 // Tests an open journal whose folder loses entries from another writer before it has read them.
 
 import file_details
-import grants
-import io
 import recalls { Damage, Journal, Return }
-import system { FakeDisk }
 import ../samples { loan_of, recall_of }
+import ./desk { move_out, new_disk, path_of, put_back, reopen }
 
-with Fs, Disk, FileInfo, FileControl = FakeDisk.new()
+with Fs, Disk, FileInfo, FileControl = new_disk()
 
 type Call = refresh | record_loan | split | commit | record_return
 
-fn reopen() -> Journal { Journal.open(grants.writable("desk")) }
-
-fn path_of(number: Int) -> Path { "desk/{number.zero_pad(12)}.json" }
-
 // Returns a journal that has read just its own first entry.
 fn new_journal() -> Journal {
-  io.make_folders("desk")
   var journal = reopen()
   journal.record_loan(loan_of("first", 1, 500))
   journal
@@ -45,10 +38,10 @@ fn expect_loss_reported(call: Call, is_lost: [Bool]) {
   lost = List.filled_by(is_lost.size, at => at + 2).filter(number => is_lost[number - 2])
   expect call_after(edit journal, call, () => {
     for at in 0..is_lost.size { other.record_loan(loan_of("L{at}", 2, 100)) }
-    for number in lost { io.rename(path_of(number), "backup{number}") }
+    for number in lost { move_out(number) }
   }) fails Damage { number, fault: :missing } and number == lost[0]
 
-  for number in lost { io.rename_new("backup{number}", path_of(number)) }
+  for number in lost { put_back(number) }
   journal.refresh()
   expect journal.book == other.book and reopen().book == other.book
 }

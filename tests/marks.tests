@@ -2,24 +2,11 @@
 
 import grants
 import io
-import recalls { Book, Damage, Journal, Loan, Mark, NotAMark, Quantity, Return }
-import system { FakeDisk }
+import recalls { Damage, Journal, Loan, Mark, NotAMark, Quantity, Return }
 import ../samples { loan_of, recall_of }
+import ./desk { move_out, new_disk, path_of, put_back, reopen, reopen_with, replay_with }
 
-with Fs, Disk, FileInfo, FileControl = FakeDisk.new()
-
-fn reopen() -> Journal {
-  io.make_folders("desk")
-  Journal.open(grants.writable("desk"))
-}
-
-fn reopen_with(mark: Str) -> Journal { Journal.open(grants.writable("desk"), Mark.parse(mark)) }
-
-fn replay_with(mark: Str) -> Book {
-  recalls.replay(grants.readable("desk"), (_, _) => {}, Mark.parse(mark))
-}
-
-fn path_of(number: Int) -> Path { "desk/{number.zero_pad(12)}.json" }
+with Fs, Disk, FileInfo, FileControl = new_disk()
 
 fn two_loans() -> Journal {
   var journal = reopen()
@@ -45,7 +32,7 @@ test "a mark changes with each entry, and with nothing else" {
   expect commit_recall(edit journal, "R2", 700) fails :cannot_split(100)
   expect journal.book.mark() == recalled and reopen().book.mark() == recalled
   expect recalls.replay(grants.readable("desk"), (_, _) => {}).mark() == recalled
-  expect reopen_with(each(empty, lent, recalled).text()).book.size() == 3
+  expect reopen_with(Mark.parse(each(empty, lent, recalled).text())).book.size() == 3
 }
 
 // Callers have saved marks like this one. Its checksum is xz's CRC-64 of the entries' JSON.
@@ -59,18 +46,18 @@ test "a journal's mark is fixed, however many of its files are in the older form
   }
 
   mark = "recalls-4-f29d624d2210d3ec"
-  expect reopen_with(mark).book.mark().text() == mark
+  expect reopen_with(Mark.parse(mark)).book.mark().text() == mark
 }
 
 test "shares aren't recalled again because the newest file was lost" {
   var journal = two_loans()
   commit_recall(edit journal, "R1", 700)
-  mark = journal.book.mark().text()
-  io.rename(path_of(3), "backup")
+  mark = Mark.parse(journal.book.mark().text())
+  move_out(3)
   expect reopen_with(mark) fails Damage { number: 3, fault: :missing }
   expect replay_with(mark) fails Damage { number: 3, fault: :missing }
 
-  io.rename("backup", path_of(3))
+  put_back(3)
   expect replay_with(mark).size() == 3
   journal = reopen_with(mark)
   expect commit_recall(edit journal, "R2", 700) fails :cannot_split(100)
@@ -79,7 +66,7 @@ test "shares aren't recalled again because the newest file was lost" {
 test "another recall in a lost one's place doesn't pass for it" {
   var journal = two_loans()
   commit_recall(edit journal, "R1", 700)
-  mark = journal.book.mark().text()
+  mark = Mark.parse(journal.book.mark().text())
   io.remove(path_of(3))
 
   journal = reopen()
@@ -93,7 +80,7 @@ test "another recall in a lost one's place doesn't pass for it" {
   expect reopen_with(mark) fails Damage { number: 1, fault: :missing }
 }
 
-test "text that isn't a mark doesn't open the folder" {
+test "text that isn't a mark gives nothing to open the folder with" {
   mark = two_loans().book.mark().text()
-  expect reopen_with(each("", "hello", mark[..mark.size - 1])) fails NotAMark {}
+  expect Mark.parse(each("", "hello", mark[..mark.size - 1])) fails NotAMark {}
 }

@@ -3,12 +3,10 @@
 import grants
 import io
 import recalls { Damage, Journal, Loan }
-import system { FakeDisk }
 import ../samples { loan_of }
+import ./desk { new_disk, path_of, reopen }
 
-with Fs, Disk, FileInfo, FileControl = FakeDisk.new()
-
-fn reopen(folder: Path) -> Journal { Journal.open(grants.writable(folder)) }
+with Fs, Disk, FileInfo, FileControl = new_disk()
 
 // Writes a journal of three loans. Only the first differs from one journal to the next.
 fn journal_of(folder: Path, first: Loan) -> Journal {
@@ -25,7 +23,7 @@ fn theirs() -> Journal {
 }
 
 fn copy_theirs_over_ours(number: Int) {
-  io.save("ours/{number.zero_pad(12)}.json", io.read("theirs/{number.zero_pad(12)}.json"))
+  io.save(path_of(number, "ours"), io.read(path_of(number, "theirs")))
 }
 
 test "a file that was copied from another journal is reported" {

@@ -2,15 +2,14 @@
 //
 // So that the journal sees real sizes, each of the model's shares stands for `scale` of its own.
 
-import grants
 import random
 import recalls {
   Book, FullRecall, Journal, Loan, LoanState, Mark, Recall, Refusal, Return, Unpaid, Withdrawal,
 }
-import system { FakeDisk }
 import time { Date }
+import ./desk { new_disk, reopen }
 
-with Fs, Disk, FileInfo, FileControl = FakeDisk.new()
+with Fs, Disk, FileInfo, FileControl = new_disk()
 
 // Each share on loan is an item of `shares`, which says whether it has been recalled.
 data ModelLoan { loan: Loan, shares: List<Bool> }
@@ -401,14 +400,14 @@ fn take_step(
       recall = newest[Int(choice) % newest.size].recall.id
       try_withdrawal(edit journal, edit model, scale, Withdrawal { id, recall, quantity })
     }
-    :reopen => journal = Journal.open(grants.fake_folder())
+    :reopen => journal = reopen()
     :change_writer => swap(edit journal, edit other)
   }
 }
 
 fn compare(steps: [Step], scale: Scale) {
-  var journal = Journal.open(grants.fake_folder()), model = Model {}
-  var other = Journal.open(grants.fake_folder())
+  var journal = reopen(), model = Model {}
+  var other = reopen()
   var marks: List<Mark> = [journal.book.mark()]
   for at, step in steps {
     take_step(edit journal, edit other, edit model, scale, "{at}", step)
@@ -421,7 +420,7 @@ fn compare(steps: [Step], scale: Scale) {
   }
 
   journal.refresh()
-  expect Journal.open(grants.fake_folder()).book == journal.book
+  expect reopen().book == journal.book
 
   // There was one mark for each length of the history, and they still pass. A check reads the whole
   // folder, so a long history has evenly spaced ones checked, ending with the newest.
@@ -494,8 +493,8 @@ fn step_around_full_recall(edit rng: random.Rng) -> Step {
 
 test "a full recall that's committed late agrees with the model" (seed: u32) {
   var rng = random.new(Int(seed)), model = Model {}
-  var ours = Journal.open(grants.fake_folder()), theirs = Journal.open(grants.fake_folder())
-  var spare = Journal.open(grants.fake_folder())
+  var ours = reopen(), theirs = reopen()
+  var spare = reopen()
   for at in 0..6 {
     step = if at % 2 == 0 { step_around_full_recall(edit rng) } else { :lend(:acme, 2, 4) }
     take_step(edit theirs, edit spare, edit model, 1, "{at}", step)

@@ -1,24 +1,16 @@
 // Tests each way to check a mark, on a folder that has lost entries and may have gained others.
 
-import grants
 import io
 import recalls { Book, Damage, Journal, Mark }
-import system { FakeDisk }
 import ../samples { loan_of }
+import ./desk { move_out, new_disk, path_of, put_back, reopen, reopen_with, replay_with }
 
-with Fs, Disk, FileInfo, FileControl = FakeDisk.new()
+with Fs, Disk, FileInfo, FileControl = new_disk()
 
 const history = 6
 
 type Count = Int where 0 <= it <= history
 type Way = open | replay | check
-
-fn reopen() -> Journal {
-  io.make_folders("desk")
-  Journal.open(grants.writable("desk"))
-}
-
-fn path_of(number: Int) -> Path { "desk/{number.zero_pad(12)}.json" }
 
 // Records loans until the journal has `size` entries.
 fn extend(size: Int, prefix: Str) -> Journal {
@@ -30,8 +22,8 @@ fn extend(size: Int, prefix: Str) -> Journal {
 // Returns the book that passed. `writer` was opened before the folder changed.
 fn book_by(way: Way, edit writer: Journal, mark: Mark) -> Book {
   match way {
-    :open => Journal.open(grants.writable("desk"), mark).book
-    :replay => recalls.replay(grants.readable("desk"), (_, _) => {}, mark)
+    :open => reopen_with(mark).book
+    :replay => replay_with(mark)
     :check => {
       writer.check_mark(mark)
       writer.book
@@ -72,26 +64,26 @@ test "the first marked entry that's absent is the one reported" (
   var writer = extend(read, "old")
   mark = extend(history, "old").book.mark()
   lost = List.filled_by(history, at => at + 1).filter(number => is_lost[number - 1])
-  for number in lost { io.rename(path_of(number), "backup{number}") }
+  for number in lost { move_out(number) }
 
   if not lost.is_empty() {
     expect book_by(way, edit writer, mark) fails Damage { number, fault: :missing }
       and number == lost[0]
   }
 
-  for number in lost { io.rename_new("backup{number}", path_of(number)) }
+  for number in lost { put_back(number) }
   expect book_by(way, edit writer, mark).size() == history
 }
 
 test "an open journal notices a long gap by another writer's mark" {
   var writer = extend(1, "old")
   mark = extend(19, "old").book.mark()
-  for number in 2..=18 { io.rename(path_of(number), "backup{number}") }
+  for number in 2..=18 { move_out(number) }
   changes = Fs.changes_tried
   expect writer.check_mark(mark) fails Damage { number: 2, fault: :missing }
   expect Fs.changes_tried == changes
 
-  for number in 2..=18 { io.rename_new("backup{number}", path_of(number)) }
+  for number in 2..=18 { put_back(number) }
   writer.check_mark(mark)
   expect writer.book.size() == 19
 }

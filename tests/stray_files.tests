@@ -3,13 +3,11 @@
 import grants
 import io
 import recalls { Damage, Journal }
-import system { FakeDisk }
 import ../samples { loan_of }
 import ./calls { recall_all }
+import ./desk { new_disk, path_of, reopen }
 
-with Fs, Disk, FileInfo, FileControl = FakeDisk.new()
-
-fn reopen() -> Journal { Journal.open(grants.fake_folder()) }
+with Fs, Disk, FileInfo, FileControl = new_disk()
 
 fn two_loans() -> Journal {
   var journal = reopen()
@@ -21,17 +19,17 @@ fn two_loans() -> Journal {
 test "date-stamped files are ignored and left alone" {
   var journal = two_loans()
   names = ["202701071200.json", "070120271200.json", "20270107120000.json"]
-  for name in names { io.save("./{name}", "\{}") }
+  for name in names { io.save("desk/{name}", "\{}") }
 
   expect reopen().book.size() == 2
-  expect recalls.replay(grants.fake_folder().readable, (_, _) => {}).size() == 2
+  expect recalls.replay(grants.readable("desk"), (_, _) => {}).size() == 2
   journal.check_mark(journal.book.mark())
   expect journal.book.size() == 2
 
   recall_all(edit journal, "F1")
-  expect reopen().book.size() == 3 and io.exists("000000000003.json")
-  for name in names { expect io.read_text("./{name}") == "\{}" }
+  expect reopen().book.size() == 3 and io.exists("desk/000000000003.json")
+  for name in names { expect io.read_text("desk/{name}") == "\{}" }
 
-  io.save("000000000009.json", "\{}")
+  io.save(path_of(9), "\{}")
   expect reopen() fails Damage { number: 4, fault: :missing }
 }

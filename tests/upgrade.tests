@@ -7,9 +7,9 @@ import recalls {
   Damage, Entry, FullRecall, Journal, Mark, Quantity, Recall, Release, Unpaid, Withdrawal,
   WithdrawalEntry,
 }
-import system { FakeDisk }
+import ./desk { new_disk, path_of, reopen_with }
 
-with Fs, Disk, FileInfo, FileControl = FakeDisk.new()
+with Fs, Disk, FileInfo, FileControl = new_disk()
 
 const old_files: List<Text> = [
   `{"number":1,"entry":{"type":"loan","id":"L1","security":"ACME","borrower":"Birch","opened":"2027-01-04","quantity":250},"crc32":796352475,"earlier_crc32":0}`,
@@ -17,15 +17,11 @@ const old_files: List<Text> = [
   `{"number":3,"entry":{"type":"recall","recall":{"id":"R1","security":"ACME","quantity":700,"lot_size":100},"allocations":[{"loan":"L1","quantity":200},{"loan":"L2","quantity":500}]},"crc32":3467354669,"earlier_crc32":2506005188}`,
 ]
 
-const old_mark = "recalls-3-5e727f6e83a0a7b2"
-const fourth: Path = "desk/000000000004.json"
-
-fn reopen_with(mark: Str) -> Journal { Journal.open(grants.writable("desk"), Mark.parse(mark)) }
+fn old_mark() -> Mark { Mark.parse("recalls-3-5e727f6e83a0a7b2") }
 
 fn old_journal() -> Journal {
-  io.make_folders("desk")
-  for at, text in old_files { io.save("desk/{(at + 1).zero_pad(12)}.json", text + "\n") }
-  reopen_with(old_mark)
+  for at, text in old_files { io.save(path_of(at + 1), text + "\n") }
+  reopen_with(old_mark())
 }
 
 test "an earlier version's journal shows its unpaid shares, and takes a withdrawal" {
@@ -36,9 +32,9 @@ test "an earlier version's journal shows its unpaid shares, and takes a withdraw
   withdrawal = Withdrawal { id: "W1", recall: "R1", quantity: 100 }
   releases = journal.record_withdrawal(withdrawal)
   expect releases == [Release { recall: "R1", loan: "L2", quantity: 100 }]
-  journal.check_mark(Mark.parse(old_mark))
-  new_mark = journal.book.mark().text()
-  expect new_mark != old_mark and reopen_with(each(old_mark, new_mark)).book == journal.book
+  journal.check_mark(old_mark())
+  new_mark = Mark.parse(journal.book.mark().text())
+  expect new_mark != old_mark() and reopen_with(each(old_mark(), new_mark)).book == journal.book
 
   var seen = List<(Int, Entry)>()
   _ = recalls.replay(grants.readable("desk"), (number, entry) => seen.push((number, entry)))
@@ -48,12 +44,12 @@ test "an earlier version's journal shows its unpaid shares, and takes a withdraw
 test "a withdrawal's file is fixed, and its mark notices if that's lost" {
   var journal = old_journal()
   _ = journal.record_withdrawal(Withdrawal { id: "W1", recall: "R1", quantity: 100 })
-  expect io.read_text(fourth)
+  expect io.read_text(path_of(4))
     == `{"number":4,"entry":{"type":"withdrawal","withdrawal":{"id":"W1","recall":"R1","quantity":100},"releases":[{"recall":"R1","loan":"L2","quantity":100}]},"crc32":3849076015,"earlier_crc32":1117332287}`
       + "\n"
 
-  io.remove(fourth)
-  expect reopen_with(journal.book.mark().text()) fails Damage { number: 4, fault: :missing }
+  io.remove(path_of(4))
+  expect reopen_with(journal.book.mark()) fails Damage { number: 4, fault: :missing }
 }
 
 // Stores a withdrawal of 100 shares of R1 as the fourth entry, with sound checksums.
@@ -65,7 +61,7 @@ fn store_with(releases: [(Str, Int)]) {
     + parts.join(",")
     + "]}"
   io.save(
-    fourth,
+    path_of(4),
     `{"number":4,"entry":`
       + entry
       + `,"crc32":`
@@ -86,11 +82,11 @@ test "a stored withdrawal with other releases is against the rules" {
   ]
 
   store_with(each(wrong))
-  expect reopen_with(old_mark) fails Damage { number: 4, fault: :against_rules(:stale) }
+  expect reopen_with(old_mark()) fails Damage { number: 4, fault: :against_rules(:stale) }
   expect journal.refresh() fails Damage { number: 4, fault: :against_rules(:stale) }
 
   store_with([("L2", 100)])
-  expect reopen_with(old_mark).book.size() == 4
+  expect reopen_with(old_mark()).book.size() == 4
 }
 
 fn recall_all(edit journal: Journal, id: Str, lot_size: Quantity) {
@@ -102,11 +98,11 @@ test "a full recall is stored and marked just as a recall for its total is" {
   var journal = old_journal()
   expect recall_all(edit journal, "R1", 100) fails :id_clash("R1")
   recall_all(edit journal, "F1", 50)
-  (stored, mark) = (io.read_text(fourth), journal.book.mark())
+  (stored, mark) = (io.read_text(path_of(4)), journal.book.mark())
 
-  io.remove(fourth)
-  journal = reopen_with(old_mark)
+  io.remove(path_of(4))
+  journal = reopen_with(old_mark())
   split = journal.split(Recall { id: "F1", security: "ACME", quantity: 150, lot_size: 50 })
   journal.commit(take split)
-  expect io.read_text(fourth) == stored and journal.book.mark() == mark
+  expect io.read_text(path_of(4)) == stored and journal.book.mark() == mark
 }

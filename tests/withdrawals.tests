@@ -1,13 +1,10 @@
 // Tests withdrawals, and what they release, as a caller sees them.
 
-import grants
 import recalls { Journal, Loan, Quantity, Release, Return, Withdrawal }
-import system { FakeDisk }
 import ../samples { loan_of, recall_of }
+import ./desk { new_disk, reopen }
 
-with Fs, Disk, FileInfo, FileControl = FakeDisk.new()
-
-fn reopen() -> Journal { Journal.open(grants.fake_folder()) }
+with Fs, Disk, FileInfo, FileControl = new_disk()
 
 // Returns a new journal with three loans, and recalls R1, R2 and so on for these quantities.
 fn with_recalls(quantities: [Int]) -> Journal {

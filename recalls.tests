@@ -1,6 +1,6 @@
 import io
 import ./samples { loan_of, recall_of }
-import ./tests/desk { new_disk, path_of, reopen }
+import ./tests/desk { commit_recall, new_disk, path_of, reopen }
 
 with Fs, Disk, FileInfo, FileControl = new_disk()
 
@@ -12,19 +12,14 @@ fn two_loans() -> Journal {
   journal
 }
 
-fn Journal.recall(edit self, id: Str, quantity: Quantity) {
-  split = @split(recall_of(id, quantity))
-  @commit(take split)
-}
-
 fn Journal.owed(self) -> List<(Text, Int)> {
   @book.all_loans().map(state => (state.loan.id, state.recalled))
 }
 
 test "reopening the folder rebuilds every loan and recall" {
   var journal = two_loans()
-  journal.recall("R1", 330)
-  journal.recall("R2", 120)
+  commit_recall(edit journal, "R1", 330)
+  commit_recall(edit journal, "R2", 120)
   settlements = journal.record_return(Return { id: "T1", loan: "b", quantity: 250 })
   expect settlements == [Settlement { recall: "R1", quantity: 250 }]
 
@@ -40,20 +35,20 @@ test "a cancelled split and a refused recall leave no trace" {
   allocations = split.allocations.map(part => (part.loan, part.quantity))
   split.cancel()
   expect allocations == [("a", 200), ("b", 130)]
-  expect journal.recall("R1", 501) fails :cannot_split(500)
+  expect commit_recall(edit journal, "R1", 501) fails :cannot_split(500)
   expect reopen().book.size() == 2 and journal.owed() == [("b", 0), ("a", 0)]
 
-  journal.recall("R1", 500)
+  commit_recall(edit journal, "R1", 500)
   expect journal.owed() == [("b", 300), ("a", 200)]
 }
 
 test "of two splits that want the same shares, only one is committed" {
   var journal = two_loans()
   first = journal.split(recall_of("R1", 200))
-  journal.recall("R2", 200) catch _ { panic("the first split reserves nothing") }
+  commit_recall(edit journal, "R2", 200) catch _ { panic("the first split reserves nothing") }
   expect journal.commit(take first) fails :stale
 
-  journal.recall("R1", 200)
+  commit_recall(edit journal, "R1", 200)
   expect reopen().owed() == [("b", 200), ("a", 200)]
 }
 
@@ -69,10 +64,10 @@ test "a split isn't committed once its shares have come back" {
 
 test "a journal sees what another writer added" {
   var journal = two_loans(), other = reopen()
-  other.recall("R1", 200)
-  expect journal.recall("R1", 200) fails :duplicate_id("R1")
+  commit_recall(edit other, "R1", 200)
+  expect commit_recall(edit journal, "R1", 200) fails :duplicate_id("R1")
 
-  journal.recall("R2", 200)
+  commit_recall(edit journal, "R2", 200)
   other.refresh()
   expect other.book == journal.book and other.owed() == [("b", 200), ("a", 200)]
 }
@@ -95,7 +90,10 @@ test "a split still goes in if another writer's entry leaves it as it was" {
 
 test "a split is stale once another writer has recalled its shares" {
   var journal = two_loans()
-  expect commit_late(edit journal, (edit other) => other.recall("R2", 100)) fails :stale
+  expect commit_late(
+    edit journal,
+    (edit other) => commit_recall(edit other, "R2", 100),
+  ) fails :stale
   expect journal.owed() == [("b", 0), ("a", 100)] and reopen().book == journal.book
 }
 
@@ -108,7 +106,10 @@ test "a split is stale once another writer has recorded an older loan" {
 
 test "a split is refused once another writer has taken its id" {
   var journal = two_loans()
-  expect commit_late(edit journal, (edit other) => other.recall("R1", 1)) fails :id_clash("R1")
+  expect commit_late(
+    edit journal,
+    (edit other) => commit_recall(edit other, "R1", 1),
+  ) fails :id_clash("R1")
   expect journal.owed() == [("b", 0), ("a", 1)] and reopen().book == journal.book
 }
 
@@ -127,14 +128,14 @@ test "loans and returns are judged by what another writer added" {
   other.record_loan(loan_of("c", 20, 100))
   expect journal.record_loan(loan_of("c", 21, 5)) fails :id_clash("c")
 
-  other.recall("R1", 200)
+  commit_recall(edit other, "R1", 200)
   expect journal.record_return(Return { id: "T1", loan: "a", quantity: 50 })
     == [Settlement { recall: "R1", quantity: 50 }]
 }
 
 test "an auditor replays the entries in order, with only a right to read" {
   var journal = two_loans()
-  journal.recall("R1", 100)
+  commit_recall(edit journal, "R1", 100)
 
   var seen = List<(Int, Entry)>()
   changes = Fs.changes_tried
@@ -162,10 +163,10 @@ test "nothing is added to a folder that has lost its newest entries" {
 
 test "shares aren't recalled again because another writer's recall has lost its file" {
   var journal = two_loans(), other = reopen()
-  other.recall("R1", 500)
+  commit_recall(edit other, "R1", 500)
   other.record_loan(loan_of("c", 20, 100))
   io.remove(path_of(3))
-  expect journal.recall("R2", 500) fails Damage { number: 3, fault: :missing }
+  expect commit_recall(edit journal, "R2", 500) fails Damage { number: 3, fault: :missing }
 }
 
 test "a well-formed entry that breaks the rules is reported" {

@@ -4,8 +4,10 @@
 import io
 import recalls { Allocation, Damage, Journal, Mark, Refusal }
 import ../samples { loan_of, recall_of }
-import ./calls { Call, make, recall, recall_all }
-import ./desk { move_out, new_disk, path_of, put_back, reopen, reopen_with }
+import ./calls { Call, make }
+import ./desk {
+  commit_full_recall, commit_recall, move_out, new_disk, path_of, put_back, reopen, reopen_with,
+}
 
 with Fs, Disk, FileInfo, FileControl = new_disk()
 
@@ -19,7 +21,7 @@ fn two_loans() -> Journal {
 test "shares aren't recalled again after a check has found their recall missing" {
   var journal = two_loans()
   lent = journal.book.mark()
-  recall_all(edit journal, "F1")
+  commit_full_recall(edit journal, "F1")
   recalled = journal.book.mark()
   move_out(3)
 
@@ -34,10 +36,10 @@ test "shares aren't recalled again after a check has found their recall missing"
 
   journal.refresh()
   journal.check_mark(lent)
-  expect recall_all(edit journal, "F2") fails Damage(damage) and damage == lost
+  expect commit_full_recall(edit journal, "F2") fails Damage(damage) and damage == lost
 
   put_back(3)
-  expect recall_all(edit journal, "F2") fails :cannot_split(0)
+  expect commit_full_recall(edit journal, "F2") fails :cannot_split(0)
   journal.record_loan(loan_of("L3", 6, 100))
   expect journal.book.size() == 4 and reopen().book == journal.book
 }
@@ -52,7 +54,7 @@ test "a split isn't committed after a failed check, until the folder is opened a
   expect journal.book.loan("L1") is some(state) and state.open == 300 and state.recalled == 0
 
   journal = reopen()
-  recall(edit journal, "R1")
+  commit_recall(edit journal, "R1", 100)
   expect journal.book.size() == 3
 }
 
@@ -63,15 +65,15 @@ test "nothing is recalled while a check finds an entry that was read earlier emp
 
   io.save(path_of(1), "")
   expect journal.check_mark(mark) fails Damage { number: 1, fault: :unreadable(_) }
-  expect recall_all(edit journal, "F1") fails Damage { number: 1, fault: :unreadable(_) }
+  expect commit_full_recall(edit journal, "F1") fails Damage { number: 1, fault: :unreadable(_) }
 
   io.remove(path_of(1))
   expect journal.check_mark(mark) fails Damage { number: 1, fault: :missing }
-  expect recall_all(edit journal, "F1") fails Damage { number: 1, fault: :missing }
+  expect commit_full_recall(edit journal, "F1") fails Damage { number: 1, fault: :missing }
 
   io.save(path_of(1), original)
   if each(false, true) { journal.check_mark(mark) }
-  recall_all(edit journal, "F1")
+  commit_full_recall(edit journal, "F1")
   expect reopen().book.recall("F1")?.allocations
     == [Allocation { loan: "L1", quantity: 300 }, Allocation { loan: "L2", quantity: 600 }]
 }
@@ -79,22 +81,22 @@ test "nothing is recalled while a check finds an entry that was read earlier emp
 test "nothing is written into a long gap that a check has found" {
   var journal = two_loans(), other = reopen()
   mark = journal.book.mark()
-  recall_all(edit other, "F1")
+  commit_full_recall(edit other, "F1")
   for at in 0..17 { other.record_loan(loan_of("Z{at}", 6, 100, "ZINC")) }
   for number in 3..=19 { move_out(number) }
 
   changes = Fs.changes_tried
   expect journal.check_mark(mark) fails Damage { number: 3, fault: :missing }
-  expect recall_all(edit journal, "F2") fails Damage { number: 3, fault: :missing }
+  expect commit_full_recall(edit journal, "F2") fails Damage { number: 3, fault: :missing }
   expect Fs.changes_tried == changes
 
   for number in 3..=19 { put_back(number) }
-  expect recall_all(edit journal, "F2") fails :cannot_split(0)
+  expect commit_full_recall(edit journal, "F2") fails :cannot_split(0)
 }
 
 test "every mark that has failed has to pass before anything is recorded" {
   var journal = two_loans()
-  recall_all(edit journal, "F1")
+  commit_full_recall(edit journal, "F1")
   older = journal.book.mark()
   journal.record_loan(loan_of("Z1", 6, 100, "ZINC"))
   newer = journal.book.mark()

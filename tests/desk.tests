@@ -3,7 +3,7 @@
 
 import grants
 import io
-import recalls { Book, Journal, Loan, Mark }
+import recalls { Book, FullRecall, Journal, Mark, Quantity, Recall, Return, Split, Withdrawal }
 import system { FakeDisk }
 
 // Returns a disk on which the desk's folder is still empty.
@@ -26,3 +26,37 @@ pub fn path_of(number: Int, folder: Path = "desk") -> Path { "{folder}/{number.z
 pub fn move_out(number: Int) { io.rename(path_of(number), "backup{number}") }
 
 pub fn put_back(number: Int) { io.rename_new("backup{number}", path_of(number)) }
+
+// Returns a split's total and its allocations, as in "400: L1 300, L2 100".
+pub fn text_of(split: Split) -> Text {
+  parts = split.allocations.map(part => "{part.loan} {part.quantity}")
+  "{split.recall.quantity}: {parts.join(", ")}"
+}
+
+// Splits a recall of ACME and commits it. Returns the split's text.
+pub fn commit_recall(
+  edit journal: Journal,
+  id: Str,
+  quantity: Quantity,
+  lot_size: Quantity = 100,
+) -> ignorable Text {
+  split = journal.split(Recall { id, security: "ACME", quantity, lot_size })
+  commit(edit journal, take split)
+}
+
+// Splits a full recall and commits it. Returns the split's text.
+pub fn commit_full_recall(
+  edit journal: Journal,
+  id: Str,
+  security: Str = "ACME",
+  lot_size: Quantity = 100,
+) -> ignorable Text {
+  split = journal.split_full(FullRecall { id, security, lot_size })
+  commit(edit journal, take split)
+}
+
+fn commit(edit journal: Journal, take split: Split) -> Text {
+  text = text_of(split)
+  journal.commit(take split)
+  text
+}

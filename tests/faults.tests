@@ -6,16 +6,11 @@ import recalls { Damage, Journal, Quantity, Refusal, Return, Withdrawal }
 import sim
 import tasks
 import ../samples { full_recall_of, loan_of, recall_of }
-import ./desk { new_disk, reopen, reopen_with }
+import ./desk { commit_full_recall, commit_recall, new_disk, reopen, reopen_with }
 
 with Fs, Disk, FileInfo, FileControl = new_disk()
 
 const steps = 5
-
-fn commit_recall(edit journal: Journal, id: Str, quantity: Quantity) {
-  split = journal.split(recall_of(id, quantity))
-  journal.commit(take split)
-}
 
 // Each step adds one entry, unless an earlier try already has.
 fn take_step(edit journal: Journal, step: Int) {
@@ -216,11 +211,6 @@ test "writers that race to withdraw one recall never release more than it waits 
   expect book.all_recalls().map(state => (state.outstanding, state.withdrawn)) == [(30, 300)]
 }
 
-fn commit_full_recall(edit journal: Journal, id: Str) {
-  split = journal.split_full(full_recall_of(id))
-  journal.commit(take split)
-}
-
 fn with_one_loan() -> Journal {
   var journal = reopen()
   journal.record_loan(loan_of("a", 1, 200))
@@ -260,7 +250,7 @@ test "after a crash at any point of a full recall, repeating it recalls nothing 
   var journal = with_one_loan()
   simulate(only: [:crash], () => sim.with_crashes(() => {
     var restarted = reopen()
-    commit_full_recall(edit restarted, "F1") catch :duplicate_id(_) {}
+    _ = commit_full_recall(edit restarted, "F1") catch :duplicate_id(_) {}
   }))
 
   expect reopen().book.recall("F1") is not none

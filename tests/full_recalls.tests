@@ -2,7 +2,7 @@
 
 import recalls { FullRecall, Journal, Loan, Quantity, Return, Split, Withdrawal }
 import ../samples { full_recall_of, loan_of, recall_of }
-import ./desk { new_disk, reopen }
+import ./desk { commit_full_recall, commit_recall, new_disk, reopen, text_of }
 
 with Fs, Disk, FileInfo, FileControl = new_disk()
 
@@ -23,26 +23,6 @@ fn late_loan() -> Loan { Loan { ..loan_of("L4", 7, 100), borrower: "Elm" } }
 
 fn zinc_loan() -> Loan { loan_of("Z1", 3, 500, "ZINC") }
 
-fn text_of(split: Split) -> Text {
-  parts = split.allocations.map(part => "{part.loan} {part.quantity}")
-  "{split.recall.quantity}: {parts.join(", ")}"
-}
-
-// Commits a recall, and returns its split.
-fn Journal.recall(edit self, id: Str, quantity: Quantity) -> Text {
-  split = @split(recall_of(id, quantity))
-  text = text_of(split)
-  @commit(take split)
-  text
-}
-
-fn Journal.recall_all(edit self, full: FullRecall) -> Text {
-  split = @split_full(full)
-  text = text_of(split)
-  @commit(take split)
-  text
-}
-
 fn Journal.give_back(edit self, id: Str, loan: Str, quantity: Quantity) -> Text {
   settlements = @record_return(Return { id, loan, quantity })
   settlements.map(part => "{part.recall} {part.quantity}").join(", ")
@@ -58,29 +38,29 @@ fn Journal.owed(self) -> List<Int> { @book.all_loans().map(state => state.recall
 test "a full recall takes every share in its security, and none in another" {
   var journal = three_loans()
   journal.record_loan(zinc_loan())
-  expect journal.recall_all(full_recall_of("F1")) == "1350: L1 300, L2 600, L3 450"
+  expect commit_full_recall(edit journal, "F1") == "1350: L1 300, L2 600, L3 450"
   expect journal.owed() == [300, 600, 450, 0]
   expect journal.book.recall("F1")?.recall == recall_of("F1", 1_350)
 
-  expect journal.recall_all(full_recall_of("F2", each("ACME", "OAK"))) fails :cannot_split(0)
+  expect commit_full_recall(edit journal, "F2", each("ACME", "OAK")) fails :cannot_split(0)
   expect reopen().book == journal.book and journal.book.size() == 5
 }
 
 test "securities are compared exactly" {
   var journal = two_loans()
   other = each("acme", "ACME ", "Acme")
-  expect journal.recall_all(full_recall_of("F1", other)) fails :cannot_split(0)
+  expect commit_full_recall(edit journal, "F1", other) fails :cannot_split(0)
 
   journal.record_loan(loan_of("L3", 3, 100, other))
-  expect journal.recall_all(full_recall_of("F1")) == "900: L1 300, L2 600"
-  expect journal.recall_all(full_recall_of("F2", other)) == "100: L3 100"
+  expect commit_full_recall(edit journal, "F1") == "900: L1 300, L2 600"
+  expect commit_full_recall(edit journal, "F2", other) == "100: L3 100"
 }
 
 test "a full recall leaves out what's recalled or returned, and waits behind older recalls" {
   var journal = three_loans()
-  expect journal.recall("R1", 400) == "400: L1 300, L2 100"
+  expect commit_recall(edit journal, "R1", 400) == "400: L1 300, L2 100"
   _ = journal.give_back("T1", "L3", 50)
-  expect journal.recall_all(full_recall_of("F1")) == "900: L2 500, L3 400"
+  expect commit_full_recall(edit journal, "F1") == "900: L2 500, L3 400"
   expect journal.give_back("T2", "L2", 500) == "R1 400, F1 100"
 }
 
@@ -92,65 +72,62 @@ test "a full recall starts with the oldest loan, and leaves no trace if it's can
   split.cancel()
   expect text == "1550: L0 200, L1 300, L2 600, L3 450"
   expect reopen().book.size() == 4
-  expect journal.recall_all(full_recall_of("F1")) == text
+  expect commit_full_recall(edit journal, "F1") == text
 }
 
 test "a full recall doesn't reach later loans, even if it's repeated" {
   var journal = three_loans()
-  _ = journal.recall_all(full_recall_of("F1"))
+  commit_full_recall(edit journal, "F1")
   _ = journal.give_back("T1", "L1", 300)
   journal.record_loan(late_loan())
   journal = reopen()
   expect journal.owed() == [0, 600, 450, 0]
 
-  expect journal.recall_all(full_recall_of("F1")) fails :duplicate_id("F1")
-  expect journal.recall("F1", 1_350) fails :duplicate_id("F1")
-  expect journal.recall("F1", 100) fails :id_clash("F1")
-  expect journal.recall_all(FullRecall { ..full_recall_of("F1"), lot_size: 50 }) fails :id_clash(
-    "F1"
-  )
-  expect journal.recall_all(full_recall_of("F1", "OAK")) fails :id_clash("F1")
-  expect journal.recall_all(full_recall_of("F2")) == "100: L4 100"
+  expect commit_full_recall(edit journal, "F1") fails :duplicate_id("F1")
+  expect commit_recall(edit journal, "F1", 1_350) fails :duplicate_id("F1")
+  expect commit_recall(edit journal, "F1", 100) fails :id_clash("F1")
+  expect commit_full_recall(edit journal, "F1", lot_size: 50) fails :id_clash("F1")
+  expect commit_full_recall(edit journal, "F1", "OAK") fails :id_clash("F1")
+  expect commit_full_recall(edit journal, "F2") == "100: L4 100"
 }
 
 test "a recall that gave a quantity passes for a full one only if it left nothing" {
   var journal = three_loans()
-  _ = journal.recall("R1", 400)
-  expect journal.recall("R2", 950) == "950: L2 500, L3 450"
+  commit_recall(edit journal, "R1", 400)
+  expect commit_recall(edit journal, "R2", 950) == "950: L2 500, L3 450"
   if each(false, true) { journal = reopen() }
 
-  expect journal.recall_all(full_recall_of("R1")) fails :id_clash("R1")
-  expect journal.recall_all(full_recall_of("R2")) fails :duplicate_id("R2")
+  expect commit_full_recall(edit journal, "R1") fails :id_clash("R1")
+  expect commit_full_recall(edit journal, "R2") fails :duplicate_id("R2")
 }
 
 test "a recall that passed over a loan isn't a full one, even once that loan has closed" {
   var journal = three_loans()
   journal.record_loan(loan_of("L0", 2, 30))
-  expect journal.recall("R1", 1_350) == "1350: L1 300, L2 600, L3 450"
+  expect commit_recall(edit journal, "R1", 1_350) == "1350: L1 300, L2 600, L3 450"
   _ = journal.give_back("T1", "L0", 30)
-  expect journal.recall_all(full_recall_of("R1")) fails :id_clash("R1")
+  expect commit_full_recall(edit journal, "R1") fails :id_clash("R1")
 }
 
 test "a full recall is withdrawn like any other, and repeating it doesn't undo that" {
   var journal = three_loans()
-  _ = journal.recall_all(full_recall_of("F1"))
+  commit_full_recall(edit journal, "F1")
   expect journal.withdraw("W1", "F1", 550) == "L3 450, L2 100"
-  expect journal.recall_all(full_recall_of("F1")) fails :duplicate_id("F1")
-  expect journal.recall_all(full_recall_of("F2")) == "550: L2 100, L3 450"
+  expect commit_full_recall(edit journal, "F1") fails :duplicate_id("F1")
+  expect commit_full_recall(edit journal, "F2") == "550: L2 100, L3 450"
 }
 
 test "an odd lot before the last loan stops a full recall, but there are two ways on" {
   var journal = three_loans()
   _ = journal.give_back("T1", "L1", 50)
-  expect journal.recall_all(full_recall_of("F1")) fails :cannot_split(1_250)
+  expect commit_full_recall(edit journal, "F1") fails :cannot_split(1_250)
   expect reopen().book.size() == 4
 
   if each(false, true) {
-    expect journal.recall_all(FullRecall { ..full_recall_of("F1"), lot_size: 1 })
-      == "1300: L1 250, L2 600, L3 450"
+    expect commit_full_recall(edit journal, "F1", lot_size: 1) == "1300: L1 250, L2 600, L3 450"
   } else {
-    _ = journal.recall("R1", 1_250)
-    expect journal.recall_all(full_recall_of("F1")) == "50: L1 50"
+    commit_recall(edit journal, "R1", 1_250)
+    expect commit_full_recall(edit journal, "F1") == "50: L1 50"
   }
 
   expect journal.owed() == [250, 600, 450]
@@ -168,7 +145,7 @@ test "a full recall doesn't go in without a loan that another writer has just bo
   var journal = two_loans()
   expect commit_late(edit journal, (edit other) => other.record_loan(late_loan())) fails :stale
   expect reopen().book.size() == 3
-  expect journal.recall_all(full_recall_of("F1")) == "1000: L1 300, L2 600, L4 100"
+  expect commit_full_recall(edit journal, "F1") == "1000: L1 300, L2 600, L4 100"
 }
 
 test "a full recall is stale after a return, even one that leaves no full recall to make" {
@@ -184,13 +161,16 @@ test "a full recall is stale after a return, even one that leaves no full recall
 test "a full recall is stale once another writer has recalled some or all of its shares" {
   var journal = two_loans()
   quantity = each(100, 900)
-  expect commit_late(edit journal, (edit other) => _ = other.recall("R1", quantity)) fails :stale
+  expect commit_late(
+    edit journal,
+    (edit other) => commit_recall(edit other, "R1", quantity),
+  ) fails :stale
   expect journal.book.recall("F1") is none
 }
 
 test "a full recall is stale once another writer has released shares" {
   var journal = three_loans()
-  _ = journal.recall_all(full_recall_of("F0"))
+  commit_full_recall(edit journal, "F0")
   _ = journal.withdraw("W1", "F0", 100)
   expect commit_late(edit journal, (edit other) => _ = other.withdraw("W2", "F0", 1)) fails :stale
 }
@@ -221,7 +201,7 @@ test "a full recall is a duplicate of another writer's, whatever that one's quan
   lends = each(false, true)
   expect commit_late(edit journal, (edit other) => {
     if lends { other.record_loan(late_loan()) }
-    _ = other.recall_all(full_recall_of("F1"))
+    commit_full_recall(edit other, "F1")
   }) fails :duplicate_id("F1")
 
   expect reopen().book.all_recalls().size == 1
@@ -231,7 +211,7 @@ test "a full recall clashes with a recall for the same quantity that left some s
   var journal = two_loans()
   expect commit_late(edit journal, (edit other) => {
     other.record_loan(late_loan())
-    _ = other.recall("F1", 900)
+    commit_recall(edit other, "F1", 900)
   }) fails :id_clash("F1")
 }
 

@@ -4,8 +4,8 @@ import file_details
 import io
 import recalls { Damage, Journal }
 import ../samples { loan_of, recall_of }
-import ./calls { Call, make, recall_all }
-import ./desk { new_disk, reopen }
+import ./calls { Call, make }
+import ./desk { commit_full_recall, new_disk, reopen }
 
 with Fs, Disk, FileInfo, FileControl = new_disk()
 
@@ -15,11 +15,11 @@ const folder: Path = "desks/a"
 test "a folder that has gone doesn't look like nothing to recall" {
   io.make_folders(folder)
   var journal = reopen(folder), other = reopen(folder)
-  expect recall_all(edit journal, "F1") fails :cannot_split(0)
+  expect commit_full_recall(edit journal, "F1") fails :cannot_split(0)
 
   other.record_loan(loan_of("L1", 4, 300))
   io.remove_tree(folder)
-  expect recall_all(edit journal, "F1") fails io.Error { reason: :missing, .. }
+  expect commit_full_recall(edit journal, "F1") fails io.Error { reason: :missing, .. }
   for call in Call.all {
     expect make(edit journal, call) fails io.Error { reason: :missing, .. }
   }

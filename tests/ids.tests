@@ -2,7 +2,7 @@
 
 import recalls { Journal, Loan, Recall, Return }
 import ../samples { loan_of, recall_of }
-import ./desk { new_disk, reopen }
+import ./desk { commit_recall, new_disk, reopen }
 
 with Fs, Disk, FileInfo, FileControl = new_disk()
 
@@ -15,15 +15,10 @@ fn two_loans() -> Journal {
 
 fn split_and_cancel(edit journal: Journal, recall: Recall) { journal.split(recall).cancel() }
 
-fn commit_recall(edit journal: Journal, recall: Recall) {
-  split = journal.split(recall)
-  journal.commit(take split)
-}
-
 test "another desk's recall doesn't pass for ours because it has the same id" {
   var ours = two_loans(), theirs = reopen()
   split = ours.split(recall_of("R7", 500))
-  commit_recall(edit theirs, recall_of("R7", 100)) catch _ { panic("a split reserves nothing") }
+  commit_recall(edit theirs, "R7", 100) catch _ { panic("a split reserves nothing") }
   expect ours.commit(take split) fails :id_clash("R7")
 
   recall = recall_of("R7", 100)
@@ -45,7 +40,7 @@ test "the same recall is a duplicate, though it was split another way" {
   split = ours.split(recall_of("R7", 100))
   {
     theirs.record_loan(loan_of("oldest", 1, 100))
-    commit_recall(edit theirs, recall_of("R7", 100))
+    commit_recall(edit theirs, "R7", 100)
   } catch _ {
     panic("a split reserves nothing")
   }

@@ -4,7 +4,9 @@ import grants
 import io
 import recalls { Damage, Journal, Loan, Mark, NotAMark, Quantity, Return }
 import ../samples { loan_of, recall_of }
-import ./desk { move_out, new_disk, path_of, put_back, reopen, reopen_with, replay_with }
+import ./desk {
+  commit_recall, move_out, new_disk, path_of, put_back, reopen, reopen_with, replay_with,
+}
 
 with Fs, Disk, FileInfo, FileControl = new_disk()
 
@@ -13,11 +15,6 @@ fn two_loans() -> Journal {
   journal.record_loan(loan_of("L1", 4, 250))
   journal.record_loan(Loan { ..loan_of("L2", 5, 600), borrower: "Cedar" })
   journal
-}
-
-fn commit_recall(edit journal: Journal, id: Str, quantity: Quantity) {
-  split = journal.split(recall_of(id, quantity))
-  journal.commit(take split)
 }
 
 test "a mark changes with each entry, and with nothing else" {

@@ -4,8 +4,7 @@ import grants
 import io
 import recalls { Damage, Journal }
 import ../samples { loan_of }
-import ./calls { recall_all }
-import ./desk { new_disk, path_of, reopen }
+import ./desk { commit_full_recall, new_disk, path_of, reopen }
 
 with Fs, Disk, FileInfo, FileControl = new_disk()
 
@@ -26,7 +25,7 @@ test "date-stamped files are ignored and left alone" {
   journal.check_mark(journal.book.mark())
   expect journal.book.size() == 2
 
-  recall_all(edit journal, "F1")
+  commit_full_recall(edit journal, "F1")
   expect reopen().book.size() == 3 and io.exists("desk/000000000003.json")
   for name in names { expect io.read_text("desk/{name}") == "\{}" }
 

@@ -7,7 +7,7 @@ import recalls {
   Damage, Entry, FullRecall, Journal, Mark, Quantity, Recall, Release, Unpaid, Withdrawal,
   WithdrawalEntry,
 }
-import ./desk { new_disk, path_of, reopen_with }
+import ./desk { commit_full_recall, commit_recall, new_disk, path_of, reopen_with }
 
 with Fs, Disk, FileInfo, FileControl = new_disk()
 
@@ -89,20 +89,14 @@ test "a stored withdrawal with other releases is against the rules" {
   expect reopen_with(old_mark()).book.size() == 4
 }
 
-fn recall_all(edit journal: Journal, id: Str, lot_size: Quantity) {
-  split = journal.split_full(FullRecall { id, security: "ACME", lot_size })
-  journal.commit(take split)
-}
-
 test "a full recall is stored and marked just as a recall for its total is" {
   var journal = old_journal()
-  expect recall_all(edit journal, "R1", 100) fails :id_clash("R1")
-  recall_all(edit journal, "F1", 50)
+  expect commit_full_recall(edit journal, "R1") fails :id_clash("R1")
+  commit_full_recall(edit journal, "F1", lot_size: 50)
   (stored, mark) = (io.read_text(path_of(4)), journal.book.mark())
 
   io.remove(path_of(4))
   journal = reopen_with(old_mark())
-  split = journal.split(Recall { id: "F1", security: "ACME", quantity: 150, lot_size: 50 })
-  journal.commit(take split)
+  commit_recall(edit journal, "F1", 150, lot_size: 50)
   expect io.read_text(path_of(4)) == stored and journal.book.mark() == mark
 }

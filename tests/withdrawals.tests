@@ -2,7 +2,7 @@
 
 import recalls { Journal, Loan, Quantity, Release, Return, Withdrawal }
 import ../samples { loan_of, recall_of }
-import ./desk { new_disk, reopen }
+import ./desk { commit_recall, new_disk, reopen }
 
 with Fs, Disk, FileInfo, FileControl = new_disk()
 
@@ -12,13 +12,8 @@ fn with_recalls(quantities: [Int]) -> Journal {
   journal.record_loan(loan_of("L1", 4, 250))
   journal.record_loan(Loan { ..loan_of("L2", 5, 600), borrower: "Cedar" })
   journal.record_loan(Loan { ..loan_of("L3", 6, 400), borrower: "Dale" })
-  for at, quantity in quantities { journal.recall("R{at + 1}", quantity) }
+  for at, quantity in quantities { commit_recall(edit journal, "R{at + 1}", quantity) }
   journal
-}
-
-fn Journal.recall(edit self, id: Str, quantity: Quantity) {
-  split = @split(recall_of(id, quantity))
-  @commit(take split)
 }
 
 fn Journal.give_back(edit self, id: Str, loan: Str, quantity: Quantity) -> Text {
@@ -56,8 +51,8 @@ test "the shares of a recall that's withdrawn in full can be recalled again" {
   expect journal.book.all_loans().map(state => (state.open, state.recalled))
     == [(250, 0), (600, 0), (400, 0)]
 
-  expect journal.recall("R1", 700) fails :duplicate_id("R1")
-  journal.recall("R2", 700)
+  expect commit_recall(edit journal, "R1", 700) fails :duplicate_id("R1")
+  commit_recall(edit journal, "R2", 700)
   expect journal.asked("R2") == "L1 200, L2 500"
   expect journal.give_back("T1", "L1", 100) == "R2 100"
 }
@@ -130,7 +125,7 @@ test "a split is stale once another writer has released an older loan" {
   _ = theirs.withdraw("W1", "R1", 200) catch _ { panic("a split reserves nothing") }
   expect ours.commit(take split) fails :stale
 
-  ours.recall("R2", 200)
+  commit_recall(edit ours, "R2", 200)
   expect ours.asked("R2") == "L1 200"
   expect ours.withdraw("W2", "R1", 200) fails :exceeds_recall(0)
 }

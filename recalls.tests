@@ -1,23 +1,14 @@
 import io
 import ./samples { loan_of, recall_of }
-import ./tests/desk { commit_recall, new_disk, path_of, reopen }
+import ./tests/desk { commit_recall, new_disk, owed, path_of, reopen, with_loans }
 
 with Fs, Disk, FileInfo, FileControl = new_disk()
 
-// Returns a new journal with an older loan "a" of 250 shares, and a newer loan "b" of 300.
-fn two_loans() -> Journal {
-  var journal = reopen()
-  journal.record_loan(loan_of("b", 9, 300))
-  journal.record_loan(loan_of("a", 4, 250))
-  journal
-}
-
-fn Journal.owed(self) -> List<(Text, Int)> {
-  @book.all_loans().map(state => (state.loan.id, state.recalled))
-}
+// Loan "b" of 300 shares is recorded first, but loan "a" of 250 is the older.
+fn newer_loan_first() -> Journal { with_loans([loan_of("b", 9, 300), loan_of("a", 4, 250)]) }
 
 test "reopening the folder rebuilds every loan and recall" {
-  var journal = two_loans()
+  var journal = newer_loan_first()
   commit_recall(edit journal, "R1", 330)
   commit_recall(edit journal, "R2", 120)
   settlements = journal.record_return(Return { id: "T1", loan: "b", quantity: 250 })
@@ -25,35 +16,35 @@ test "reopening the folder rebuilds every loan and recall" {
 
   reopened = reopen()
   expect reopened.book.size() == 5 and reopened.book == journal.book
-  expect reopened.owed() == [("b", 0), ("a", 200)]
+  expect owed(reopened) == "b 0, a 200"
   expect reopened.book.all_recalls().map(state => state.outstanding) == [80, 120]
 }
 
 test "a cancelled split and a refused recall leave no trace" {
-  var journal = two_loans()
+  var journal = newer_loan_first()
   split = journal.split(recall_of("R1", 330))
   allocations = split.allocations.map(part => (part.loan, part.quantity))
   split.cancel()
   expect allocations == [("a", 200), ("b", 130)]
   expect commit_recall(edit journal, "R1", 501) fails :cannot_split(500)
-  expect reopen().book.size() == 2 and journal.owed() == [("b", 0), ("a", 0)]
+  expect reopen().book.size() == 2 and owed(journal) == "b 0, a 0"
 
   commit_recall(edit journal, "R1", 500)
-  expect journal.owed() == [("b", 300), ("a", 200)]
+  expect owed(journal) == "b 300, a 200"
 }
 
 test "of two splits that want the same shares, only one is committed" {
-  var journal = two_loans()
+  var journal = newer_loan_first()
   first = journal.split(recall_of("R1", 200))
   commit_recall(edit journal, "R2", 200) catch _ { panic("the first split reserves nothing") }
   expect journal.commit(take first) fails :stale
 
   commit_recall(edit journal, "R1", 200)
-  expect reopen().owed() == [("b", 200), ("a", 200)]
+  expect owed(reopen()) == "b 200, a 200"
 }
 
 test "a split isn't committed once its shares have come back" {
-  var journal = two_loans()
+  var journal = newer_loan_first()
   split = journal.split(recall_of("R1", 500))
   _ = journal.record_return(Return { id: "T1", loan: "b", quantity: 1 }) catch _ {
     panic("b is open")
@@ -63,13 +54,13 @@ test "a split isn't committed once its shares have come back" {
 }
 
 test "a journal sees what another writer added" {
-  var journal = two_loans(), other = reopen()
+  var journal = newer_loan_first(), other = reopen()
   commit_recall(edit other, "R1", 200)
   expect commit_recall(edit journal, "R1", 200) fails :duplicate_id("R1")
 
   commit_recall(edit journal, "R2", 200)
   other.refresh()
-  expect other.book == journal.book and other.owed() == [("b", 200), ("a", 200)]
+  expect other.book == journal.book and owed(other) == "b 200, a 200"
 }
 
 // Splits a recall of 330 shares as 200 from "a" and 130 from "b", lets another writer act, and then
@@ -82,39 +73,39 @@ fn commit_late<E>(edit journal: Journal, meanwhile: fn(edit Journal) fails E) {
 }
 
 test "a split still goes in if another writer's entry leaves it as it was" {
-  var journal = two_loans()
+  var journal = newer_loan_first()
   commit_late(edit journal, (edit other) => other.record_loan(loan_of("newest", 20, 100)))
-  expect journal.owed() == [("b", 130), ("a", 200), ("newest", 0)]
+  expect owed(journal) == "b 130, a 200, newest 0"
   expect journal.book.size() == 4 and reopen().book == journal.book
 }
 
 test "a split is stale once another writer has recalled its shares" {
-  var journal = two_loans()
+  var journal = newer_loan_first()
   expect commit_late(
     edit journal,
     (edit other) => commit_recall(edit other, "R2", 100),
   ) fails :stale
-  expect journal.owed() == [("b", 0), ("a", 100)] and reopen().book == journal.book
+  expect owed(journal) == "b 0, a 100" and reopen().book == journal.book
 }
 
 test "a split is stale once another writer has recorded an older loan" {
-  var journal = two_loans()
+  var journal = newer_loan_first()
   oldest = loan_of("oldest", 1, 100)
   expect commit_late(edit journal, (edit other) => other.record_loan(oldest)) fails :stale
   expect journal.book.recall("R1") is none and reopen().book == journal.book
 }
 
 test "a split is refused once another writer has taken its id" {
-  var journal = two_loans()
+  var journal = newer_loan_first()
   expect commit_late(
     edit journal,
     (edit other) => commit_recall(edit other, "R1", 1),
   ) fails :id_clash("R1")
-  expect journal.owed() == [("b", 0), ("a", 1)] and reopen().book == journal.book
+  expect owed(journal) == "b 0, a 1" and reopen().book == journal.book
 }
 
 test "a split is refused once another writer has recorded the return of its shares" {
-  var journal = two_loans()
+  var journal = newer_loan_first()
   returned = Return { id: "T1", loan: "b", quantity: 171 }
   expect commit_late(
     edit journal,
@@ -124,7 +115,7 @@ test "a split is refused once another writer has recorded the return of its shar
 }
 
 test "loans and returns are judged by what another writer added" {
-  var journal = two_loans(), other = reopen()
+  var journal = newer_loan_first(), other = reopen()
   other.record_loan(loan_of("c", 20, 100))
   expect journal.record_loan(loan_of("c", 21, 5)) fails :id_clash("c")
 
@@ -134,7 +125,7 @@ test "loans and returns are judged by what another writer added" {
 }
 
 test "an auditor replays the entries in order, with only a right to read" {
-  var journal = two_loans()
+  var journal = newer_loan_first()
   commit_recall(edit journal, "R1", 100)
 
   var seen = List<(Int, Entry)>()
@@ -150,19 +141,19 @@ test "a missing folder isn't taken for an empty journal" {
 }
 
 test "a missing entry is reported, and not skipped" {
-  _ = two_loans()
+  _ = newer_loan_first()
   io.remove(path_of(1))
   expect reopen() fails Damage { number: 1, fault: :missing }
 }
 
 test "nothing is added to a folder that has lost its newest entries" {
-  var journal = two_loans()
+  var journal = newer_loan_first()
   io.remove(path_of(2))
   expect journal.record_loan(loan_of("c", 1, 1)) fails Damage { number: 2, fault: :missing }
 }
 
 test "shares aren't recalled again because another writer's recall has lost its file" {
-  var journal = two_loans(), other = reopen()
+  var journal = newer_loan_first(), other = reopen()
   commit_recall(edit other, "R1", 500)
   other.record_loan(loan_of("c", 20, 100))
   io.remove(path_of(3))
@@ -170,7 +161,7 @@ test "shares aren't recalled again because another writer's recall has lost its 
 }
 
 test "a well-formed entry that breaks the rules is reported" {
-  var journal = two_loans()
+  var journal = newer_loan_first()
   allocations: List<Allocation> = [Allocation { loan: "a", quantity: 300 }]
   _ = entry_files.save(
     grants.writable("desk"),
@@ -184,7 +175,7 @@ test "a well-formed entry that breaks the rules is reported" {
 }
 
 test "a stored entry that repeats an id is damage" {
-  var journal = two_loans()
+  var journal = newer_loan_first()
   (quantity, refusal) = each((250, Refusal.duplicate_id("a")), (251, Refusal.id_clash("a")))
   _ = entry_files.save(grants.writable("desk"), 3, :loan(loan_of("a", 4, quantity)), journal.chain)
 

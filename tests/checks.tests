@@ -7,16 +7,10 @@ import ../samples { loan_of, recall_of }
 import ./calls { Call, make }
 import ./desk {
   commit_full_recall, commit_recall, move_out, new_disk, path_of, put_back, reopen, reopen_with,
+  two_loans,
 }
 
 with Fs, Disk, FileInfo, FileControl = new_disk()
-
-fn two_loans() -> Journal {
-  var journal = reopen()
-  journal.record_loan(loan_of("L1", 4, 300))
-  journal.record_loan(loan_of("L2", 5, 600))
-  journal
-}
 
 test "shares aren't recalled again after a check has found their recall missing" {
   var journal = two_loans()

@@ -5,8 +5,8 @@ import io
 import recalls { Damage, Journal, Quantity, Refusal, Return, Withdrawal }
 import sim
 import tasks
-import ../samples { full_recall_of, loan_of, recall_of }
-import ./desk { commit_full_recall, commit_recall, new_disk, reopen, reopen_with }
+import ../samples { loan_of, recall_of }
+import ./desk { commit_full_recall, commit_recall, new_disk, reopen, reopen_with, with_loans }
 
 with Fs, Disk, FileInfo, FileControl = new_disk()
 
@@ -211,11 +211,7 @@ test "writers that race to withdraw one recall never release more than it waits 
   expect book.all_recalls().map(state => (state.outstanding, state.withdrawn)) == [(30, 300)]
 }
 
-fn with_one_loan() -> Journal {
-  var journal = reopen()
-  journal.record_loan(loan_of("a", 1, 200))
-  journal
-}
+fn one_loan() -> Journal { with_loans([loan_of("a", 1, 200)]) }
 
 // Lets another writer lend more, repeats the full recall F1, and cuts the power. The new loan has
 // to be recalled only if the first try left nothing in the journal.
@@ -236,7 +232,7 @@ fn expect_full_recall_once(edit journal: Journal) {
 }
 
 test "a full recall that met a disk error can be made again, though there's a new loan" {
-  var journal = with_one_loan()
+  var journal = one_loan()
   calls = each(0..120)
   Fs.failing_calls = [calls]
   commit_full_recall(edit journal, "F1") catch io.Error(_) {}
@@ -247,7 +243,7 @@ test "a full recall that met a disk error can be made again, though there's a ne
 }
 
 test "after a crash at any point of a full recall, repeating it recalls nothing more" {
-  var journal = with_one_loan()
+  var journal = one_loan()
   simulate(only: [:crash], () => sim.with_crashes(() => {
     var restarted = reopen()
     _ = commit_full_recall(edit restarted, "F1") catch :duplicate_id(_) {}
@@ -276,7 +272,7 @@ fn until_decided(call: fn(edit Journal) fails Refusal | Damage | io.Error) {
 }
 
 test "a full recall that races a new loan takes every loan that's recorded before it" {
-  _ = with_one_loan()
+  _ = one_loan()
   outcomes = simulate(only: [], () => tasks.map_index(3, writer => {
     until_decided((edit journal) => if writer == 1 {
       journal.record_loan(loan_of("b", 2, 300))

@@ -1,17 +1,13 @@
 // Tests full recalls, as a caller sees them.
 
-import recalls { FullRecall, Journal, Loan, Quantity, Return, Split, Withdrawal }
+import recalls { Journal, Loan }
 import ../samples { full_recall_of, loan_of, recall_of }
-import ./desk { commit_full_recall, commit_recall, new_disk, reopen, text_of }
+import ./desk {
+  commit_full_recall, commit_recall, give_back, new_disk, owed, reopen, text_of, two_loans,
+  withdraw,
+}
 
 with Fs, Disk, FileInfo, FileControl = new_disk()
-
-fn two_loans() -> Journal {
-  var journal = reopen()
-  journal.record_loan(loan_of("L1", 4, 300))
-  journal.record_loan(Loan { ..loan_of("L2", 5, 600), borrower: "Cedar" })
-  journal
-}
 
 fn three_loans() -> Journal {
   var journal = two_loans()
@@ -23,23 +19,11 @@ fn late_loan() -> Loan { Loan { ..loan_of("L4", 7, 100), borrower: "Elm" } }
 
 fn zinc_loan() -> Loan { loan_of("Z1", 3, 500, "ZINC") }
 
-fn Journal.give_back(edit self, id: Str, loan: Str, quantity: Quantity) -> Text {
-  settlements = @record_return(Return { id, loan, quantity })
-  settlements.map(part => "{part.recall} {part.quantity}").join(", ")
-}
-
-fn Journal.withdraw(edit self, id: Str, recall: Str, quantity: Quantity) -> Text {
-  releases = @record_withdrawal(Withdrawal { id, recall, quantity })
-  releases.map(part => "{part.loan} {part.quantity}").join(", ")
-}
-
-fn Journal.owed(self) -> List<Int> { @book.all_loans().map(state => state.recalled) }
-
 test "a full recall takes every share in its security, and none in another" {
   var journal = three_loans()
   journal.record_loan(zinc_loan())
   expect commit_full_recall(edit journal, "F1") == "1350: L1 300, L2 600, L3 450"
-  expect journal.owed() == [300, 600, 450, 0]
+  expect owed(journal) == "L1 300, L2 600, L3 450, Z1 0"
   expect journal.book.recall("F1")?.recall == recall_of("F1", 1_350)
 
   expect commit_full_recall(edit journal, "F2", each("ACME", "OAK")) fails :cannot_split(0)
@@ -59,9 +43,9 @@ test "securities are compared exactly" {
 test "a full recall leaves out what's recalled or returned, and waits behind older recalls" {
   var journal = three_loans()
   expect commit_recall(edit journal, "R1", 400) == "400: L1 300, L2 100"
-  _ = journal.give_back("T1", "L3", 50)
+  _ = give_back(edit journal, "T1", "L3", 50)
   expect commit_full_recall(edit journal, "F1") == "900: L2 500, L3 400"
-  expect journal.give_back("T2", "L2", 500) == "R1 400, F1 100"
+  expect give_back(edit journal, "T2", "L2", 500) == "R1 400, F1 100"
 }
 
 test "a full recall starts with the oldest loan, and leaves no trace if it's cancelled" {
@@ -78,10 +62,10 @@ test "a full recall starts with the oldest loan, and leaves no trace if it's can
 test "a full recall doesn't reach later loans, even if it's repeated" {
   var journal = three_loans()
   commit_full_recall(edit journal, "F1")
-  _ = journal.give_back("T1", "L1", 300)
+  _ = give_back(edit journal, "T1", "L1", 300)
   journal.record_loan(late_loan())
   journal = reopen()
-  expect journal.owed() == [0, 600, 450, 0]
+  expect owed(journal) == "L1 0, L2 600, L3 450, L4 0"
 
   expect commit_full_recall(edit journal, "F1") fails :duplicate_id("F1")
   expect commit_recall(edit journal, "F1", 1_350) fails :duplicate_id("F1")
@@ -105,21 +89,21 @@ test "a recall that passed over a loan isn't a full one, even once that loan has
   var journal = three_loans()
   journal.record_loan(loan_of("L0", 2, 30))
   expect commit_recall(edit journal, "R1", 1_350) == "1350: L1 300, L2 600, L3 450"
-  _ = journal.give_back("T1", "L0", 30)
+  _ = give_back(edit journal, "T1", "L0", 30)
   expect commit_full_recall(edit journal, "R1") fails :id_clash("R1")
 }
 
 test "a full recall is withdrawn like any other, and repeating it doesn't undo that" {
   var journal = three_loans()
   commit_full_recall(edit journal, "F1")
-  expect journal.withdraw("W1", "F1", 550) == "L3 450, L2 100"
+  expect withdraw(edit journal, "W1", "F1", 550) == "F1/L3 450, F1/L2 100"
   expect commit_full_recall(edit journal, "F1") fails :duplicate_id("F1")
   expect commit_full_recall(edit journal, "F2") == "550: L2 100, L3 450"
 }
 
 test "an odd lot before the last loan stops a full recall, but there are two ways on" {
   var journal = three_loans()
-  _ = journal.give_back("T1", "L1", 50)
+  _ = give_back(edit journal, "T1", "L1", 50)
   expect commit_full_recall(edit journal, "F1") fails :cannot_split(1_250)
   expect reopen().book.size() == 4
 
@@ -130,11 +114,11 @@ test "an odd lot before the last loan stops a full recall, but there are two way
     expect commit_full_recall(edit journal, "F1") == "50: L1 50"
   }
 
-  expect journal.owed() == [250, 600, 450]
+  expect owed(journal) == "L1 250, L2 600, L3 450"
 }
 
 // Splits the full recall F1, lets another writer act, and then commits the split.
-fn commit_late<E>(edit journal: Journal, meanwhile: fn(edit Journal) fails E) {
+fn commit_full_late<E>(edit journal: Journal, meanwhile: fn(edit Journal) fails E) {
   var other = reopen()
   split = journal.split_full(full_recall_of("F1"))
   meanwhile(edit other) catch _ { panic("the split reserves nothing") }
@@ -143,7 +127,7 @@ fn commit_late<E>(edit journal: Journal, meanwhile: fn(edit Journal) fails E) {
 
 test "a full recall doesn't go in without a loan that another writer has just booked" {
   var journal = two_loans()
-  expect commit_late(edit journal, (edit other) => other.record_loan(late_loan())) fails :stale
+  expect commit_full_late(edit journal, (edit other) => other.record_loan(late_loan())) fails :stale
   expect reopen().book.size() == 3
   expect commit_full_recall(edit journal, "F1") == "1000: L1 300, L2 600, L4 100"
 }
@@ -151,17 +135,17 @@ test "a full recall doesn't go in without a loan that another writer has just bo
 test "a full recall is stale after a return, even one that leaves no full recall to make" {
   var journal = two_loans()
   quantity = each(100, 50)
-  expect commit_late(
+  expect commit_full_late(
     edit journal,
-    (edit other) => _ = other.give_back("T1", "L1", quantity),
+    (edit other) => _ = give_back(edit other, "T1", "L1", quantity),
   ) fails :stale
-  expect journal.owed() == [0, 0] and reopen().book == journal.book
+  expect owed(journal) == "L1 0, L2 0" and reopen().book == journal.book
 }
 
 test "a full recall is stale once another writer has recalled some or all of its shares" {
   var journal = two_loans()
   quantity = each(100, 900)
-  expect commit_late(
+  expect commit_full_late(
     edit journal,
     (edit other) => commit_recall(edit other, "R1", quantity),
   ) fails :stale
@@ -171,35 +155,39 @@ test "a full recall is stale once another writer has recalled some or all of its
 test "a full recall is stale once another writer has released shares" {
   var journal = three_loans()
   commit_full_recall(edit journal, "F0")
-  _ = journal.withdraw("W1", "F0", 100)
-  expect commit_late(edit journal, (edit other) => _ = other.withdraw("W2", "F0", 1)) fails :stale
+  _ = withdraw(edit journal, "W1", "F0", 100)
+  expect commit_full_late(
+    edit journal,
+    (edit other) => _ = withdraw(edit other, "W2", "F0", 1),
+  ) fails :stale
 }
 
 test "a full recall is stale if its total is the same, but its loans aren't" {
   var journal = two_loans()
-  expect commit_late(edit journal, (edit other) => {
+  expect commit_full_late(edit journal, (edit other) => {
     other.record_loan(late_loan())
-    _ = other.give_back("T1", "L2", 100)
+    _ = give_back(edit other, "T1", "L2", 100)
   }) fails :stale
 }
 
 test "a full recall still goes in if another writer's entries leave it as it was" {
   var journal = two_loans()
   is_zinc = each(true, false)
-  commit_late(edit journal, (edit other) => if is_zinc {
+  commit_full_late(edit journal, (edit other) => if is_zinc {
     other.record_loan(zinc_loan())
   } else {
     other.record_loan(late_loan())
-    _ = other.give_back("T1", "L4", 100)
+    _ = give_back(edit other, "T1", "L4", 100)
   })
 
-  expect journal.owed() == [300, 600, 0] and reopen().book == journal.book
+  expect owed(journal) == "L1 300, L2 600, {if is_zinc { "Z1" } else { "L4" }} 0"
+  expect reopen().book == journal.book
 }
 
 test "a full recall is a duplicate of another writer's, whatever that one's quantity" {
   var journal = two_loans()
   lends = each(false, true)
-  expect commit_late(edit journal, (edit other) => {
+  expect commit_full_late(edit journal, (edit other) => {
     if lends { other.record_loan(late_loan()) }
     commit_full_recall(edit other, "F1")
   }) fails :duplicate_id("F1")
@@ -209,7 +197,7 @@ test "a full recall is a duplicate of another writer's, whatever that one's quan
 
 test "a full recall clashes with a recall for the same quantity that left some shares" {
   var journal = two_loans()
-  expect commit_late(edit journal, (edit other) => {
+  expect commit_full_late(edit journal, (edit other) => {
     other.record_loan(late_loan())
     commit_recall(edit other, "F1", 900)
   }) fails :id_clash("F1")
@@ -220,5 +208,5 @@ test "a recall that gives the total as its quantity still goes in without a new 
   split = ours.split(recall_of("R1", 900))
   theirs.record_loan(late_loan()) catch _ { panic("a split reserves nothing") }
   ours.commit(take split)
-  expect ours.owed() == [300, 600, 0]
+  expect owed(ours) == "L1 300, L2 600, L4 0"
 }

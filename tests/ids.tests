@@ -2,21 +2,14 @@
 
 import recalls { Journal, Loan, Recall, Return }
 import ../samples { loan_of, recall_of }
-import ./desk { commit_recall, new_disk, reopen }
+import ./desk { commit_recall, new_disk, odd_lot_loans, reopen }
 
 with Fs, Disk, FileInfo, FileControl = new_disk()
-
-fn two_loans() -> Journal {
-  var journal = reopen()
-  journal.record_loan(loan_of("L1", 4, 250))
-  journal.record_loan(Loan { ..loan_of("L2", 5, 600), borrower: "Cedar" })
-  journal
-}
 
 fn split_and_cancel(edit journal: Journal, recall: Recall) { journal.split(recall).cancel() }
 
 test "another desk's recall doesn't pass for ours because it has the same id" {
-  var ours = two_loans(), theirs = reopen()
+  var ours = odd_lot_loans(), theirs = reopen()
   split = ours.split(recall_of("R7", 500))
   commit_recall(edit theirs, "R7", 100) catch _ { panic("a split reserves nothing") }
   expect ours.commit(take split) fails :id_clash("R7")
@@ -36,7 +29,7 @@ test "another desk's recall doesn't pass for ours because it has the same id" {
 }
 
 test "the same recall is a duplicate, though it was split another way" {
-  var ours = two_loans(), theirs = reopen()
+  var ours = odd_lot_loans(), theirs = reopen()
   split = ours.split(recall_of("R7", 100))
   {
     theirs.record_loan(loan_of("oldest", 1, 100))
@@ -50,7 +43,7 @@ test "the same recall is a duplicate, though it was split another way" {
 }
 
 test "a retry is told from a reused id after the loan has closed" {
-  var journal = two_loans()
+  var journal = odd_lot_loans()
   returned = Return { id: "T1", loan: "L1", quantity: 250 }
   _ = journal.record_return(returned)
   journal = reopen()

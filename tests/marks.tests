@@ -2,24 +2,18 @@
 
 import grants
 import io
-import recalls { Damage, Journal, Loan, Mark, NotAMark, Quantity, Return }
+import recalls { Damage, Mark, NotAMark, Return }
 import ../samples { loan_of, recall_of }
 import ./desk {
-  commit_recall, move_out, new_disk, path_of, put_back, reopen, reopen_with, replay_with,
+  commit_recall, move_out, new_disk, odd_lot_loans, path_of, put_back, reopen, reopen_with,
+  replay_with,
 }
 
 with Fs, Disk, FileInfo, FileControl = new_disk()
 
-fn two_loans() -> Journal {
-  var journal = reopen()
-  journal.record_loan(loan_of("L1", 4, 250))
-  journal.record_loan(Loan { ..loan_of("L2", 5, 600), borrower: "Cedar" })
-  journal
-}
-
 test "a mark changes with each entry, and with nothing else" {
   empty = reopen().book.mark()
-  var journal = two_loans()
+  var journal = odd_lot_loans()
   lent = journal.book.mark()
   commit_recall(edit journal, "R1", 700)
   recalled = journal.book.mark()
@@ -34,7 +28,7 @@ test "a mark changes with each entry, and with nothing else" {
 
 // Callers have saved marks like this one. Its checksum is xz's CRC-64 of the entries' JSON.
 test "a journal's mark is fixed, however many of its files are in the older format" {
-  var journal = two_loans()
+  var journal = odd_lot_loans()
   commit_recall(edit journal, "R1", 700)
   _ = journal.record_return(Return { id: "T1", loan: "L1", quantity: 40 })
   for number in 1..=each(0..=4) {
@@ -47,7 +41,7 @@ test "a journal's mark is fixed, however many of its files are in the older form
 }
 
 test "shares aren't recalled again because the newest file was lost" {
-  var journal = two_loans()
+  var journal = odd_lot_loans()
   commit_recall(edit journal, "R1", 700)
   mark = Mark.parse(journal.book.mark().text())
   move_out(3)
@@ -61,7 +55,7 @@ test "shares aren't recalled again because the newest file was lost" {
 }
 
 test "another recall in a lost one's place doesn't pass for it" {
-  var journal = two_loans()
+  var journal = odd_lot_loans()
   commit_recall(edit journal, "R1", 700)
   mark = Mark.parse(journal.book.mark().text())
   io.remove(path_of(3))
@@ -78,6 +72,6 @@ test "another recall in a lost one's place doesn't pass for it" {
 }
 
 test "text that isn't a mark gives nothing to open the folder with" {
-  mark = two_loans().book.mark().text()
+  mark = odd_lot_loans().book.mark().text()
   expect Mark.parse(each("", "hello", mark[..mark.size - 1])) fails NotAMark {}
 }

@@ -2,18 +2,10 @@
 
 import grants
 import io
-import recalls { Damage, Journal }
-import ../samples { loan_of }
-import ./desk { commit_full_recall, new_disk, path_of, reopen }
+import recalls { Damage }
+import ./desk { commit_full_recall, new_disk, path_of, reopen, two_loans }
 
 with Fs, Disk, FileInfo, FileControl = new_disk()
-
-fn two_loans() -> Journal {
-  var journal = reopen()
-  journal.record_loan(loan_of("L1", 4, 300))
-  journal.record_loan(loan_of("L2", 5, 600))
-  journal
-}
 
 test "date-stamped files are ignored and left alone" {
   var journal = two_loans()

@@ -3,10 +3,7 @@
 import crc
 import grants
 import io
-import recalls {
-  Damage, Entry, FullRecall, Journal, Mark, Quantity, Recall, Release, Unpaid, Withdrawal,
-  WithdrawalEntry,
-}
+import recalls { Damage, Entry, Journal, Mark, Release, Unpaid, Withdrawal, WithdrawalEntry }
 import ./desk { commit_full_recall, commit_recall, new_disk, path_of, reopen_with }
 
 with Fs, Disk, FileInfo, FileControl = new_disk()

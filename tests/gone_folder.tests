@@ -2,9 +2,9 @@
 
 import file_details
 import io
-import recalls { Damage, Journal }
+import recalls { Damage }
 import ../samples { loan_of, recall_of }
-import ./calls { Call, make }
+import ./calls { Call, Use, make, use_after }
 import ./desk { commit_full_recall, new_disk, reopen }
 
 with Fs, Disk, FileInfo, FileControl = new_disk()
@@ -30,7 +30,6 @@ test "a folder that has gone doesn't look like nothing to recall" {
 }
 
 type Going = removed | moved | parent_removed | linked_to_nothing
-type Use = call(Call) | commit | refresh | check
 
 fn lose_folder(going: Going) {
   match going {
@@ -44,20 +43,6 @@ fn lose_folder(going: Going) {
   }
 }
 
-// A journal with no entries has no split of its own to commit, so this commits one of `other`'s.
-fn use_after(going: Going, use: Use, edit journal: Journal, edit other: Journal) {
-  split = other.split(recall_of("R1", 100))
-  lose_folder(going) catch _ { panic("the disk doesn't fail") }
-  if use is :commit { return journal.commit(take split) }
-
-  split.cancel()
-  match use {
-    :call(call) => make(edit journal, call)
-    :check => journal.check_mark(journal.book.mark())
-    else => journal.refresh()
-  }
-}
-
 test "however its folder goes, a journal fails as opening does, or names the last entry it read" (
   going: Going,
   use: Use,
@@ -68,13 +53,15 @@ test "however its folder goes, a journal fails as opening does, or names the las
   other.record_loan(loan_of("L1", 4, 300))
   if has_read { journal.refresh() }
 
+  // A journal with no entries has no split of its own to commit.
+  split = other.split(recall_of("R1", 100))
   if has_read and use is not :check {
-    expect use_after(going, use, edit journal, edit other) fails Damage {
+    expect use_after(edit journal, take split, use, () => lose_folder(going)) fails Damage {
       number: 1,
       fault: :missing,
     }
   } else {
-    expect use_after(going, use, edit journal, edit other) fails io.Error(error)
+    expect use_after(edit journal, take split, use, () => lose_folder(going)) fails io.Error(error)
       and error == io.Error { path: ".", reason: :missing }
   }
 

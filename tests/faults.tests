@@ -103,23 +103,28 @@ test "after a crash at any point of a step, running again records each step once
   expect_every_step_once()
 }
 
-// Returns false if the loans have too few shares left.
-fn recall_until_decided(id: Str, quantity: Quantity = 200) -> Bool {
+// Opens a writer, and makes a call again for as long as other writers get in its way.
+fn until_decided<T>(call: fn(edit Journal) -> T fails Refusal | Damage | io.Error) -> T {
   var journal = reopen()
   loop {
-    commit_recall(edit journal, id, quantity) catch failure {
+    return call(edit journal) catch failure {
       match failure {
         io.Error { reason: :busy, .. } | Refusal(:stale) => {
           _ = Timer.sleep(1ms)
           continue
         }
-        Refusal(:cannot_split(_)) => return false
         else => fail failure
       }
     }
-
-    return true
   }
+}
+
+// Returns false if the loans have too few shares left.
+fn recall_until_decided(id: Str, quantity: Quantity = 200) -> Bool {
+  until_decided((edit journal) => {
+    _ = commit_recall(edit journal, id, quantity) catch :cannot_split(_) { return false }
+    true
+  })
 }
 
 test "writers that race for the same shares never get more than there are" {
@@ -174,22 +179,15 @@ test "writers that act at the same time pass each other's marks" {
 
 // Returns the shares that were released, or 0 if the recall waits for too few.
 fn withdraw_until_decided(withdrawal: Withdrawal) -> Int {
-  var journal = reopen()
-  loop {
-    releases = journal.record_withdrawal(withdrawal) catch failure {
-      match failure {
-        io.Error { reason: :busy, .. } => {
-          _ = Timer.sleep(1ms)
-          continue
-        }
-        Refusal(:exceeds_recall(30)) => return 0
-        else => fail failure
-      }
+  until_decided((edit journal) => {
+    releases = journal.record_withdrawal(withdrawal) catch Refusal(why) {
+      expect why == :exceeds_recall(30)
+      return 0
     }
 
     expect reopen().book.releases(withdrawal.id) == releases
-    return releases.sum(part => part.quantity)
-  }
+    releases.sum(part => part.quantity)
+  })
 }
 
 test "writers that race to withdraw one recall never release more than it waits for" {
@@ -253,31 +251,13 @@ test "after a crash at any point of a full recall, repeating it recalls nothing 
   expect_full_recall_once(edit journal)
 }
 
-// Makes a call again for as long as other writers get in its way.
-fn until_decided(call: fn(edit Journal) fails Refusal | Damage | io.Error) {
-  var journal = reopen()
-  loop {
-    call(edit journal) catch failure {
-      match failure {
-        io.Error { reason: :busy, .. } | Refusal(:stale) => {
-          _ = Timer.sleep(1ms)
-          continue
-        }
-        else => fail failure
-      }
-    }
-
-    return
-  }
-}
-
 test "a full recall that races a new loan takes every loan that's recorded before it" {
   _ = one_loan()
   outcomes = simulate(only: [], () => tasks.map_index(3, writer => {
     until_decided((edit journal) => if writer == 1 {
       journal.record_loan(loan_of("b", 2, 300))
     } else {
-      commit_full_recall(edit journal, "F1")
+      _ = commit_full_recall(edit journal, "F1")
     }) catch :duplicate_id("F1") {
       return false
     }

@@ -3,8 +3,8 @@
 
 import grants
 import io
-import recalls { Damage, FullRecall, Journal, Loan, Refusal }
-import time { Date }
+import recalls { Damage, Journal, Refusal }
+import ./scratch { commit_full_recall, loans_to_make, new_journal, nth_loan }
 
 const folder: Path = "tmp/real_checks"
 
@@ -24,33 +24,13 @@ fn outcome_of(label: Str, call: fn() fails Refusal | Damage | io.Error) -> Text 
   outcome
 }
 
-fn recall_all(edit journal: Journal, id: Str) {
-  split = journal.split_full(FullRecall { id, security: "ACME", lot_size: 100 })
-  journal.commit(take split)
-}
-
 fn main() -> u8 {
-  loans = match Env.args() {
-    [count] => count.to_int() else return 2
-    else => 500
-  }
-
-  if io.exists(folder) { io.remove_tree(folder) }
-  io.make_folders(folder)
+  loans = loans_to_make() else return 2
+  var journal = new_journal(folder)
   io.save("{folder}/202701071200.json", "\{}")
 
-  var journal = Journal.open(grants.writable(folder))
   var idle = Journal.open(grants.writable(folder))
-  opened = Date { year: 2027, month: 1, day: 4 }
-  for n in 0..loans {
-    journal.record_loan(Loan {
-      id: "L{n}",
-      security: "ACME",
-      borrower: "Birch",
-      opened,
-      quantity: 300,
-    })
-  }
+  for n in 0..loans { journal.record_loan(nth_loan(n, 300)) }
 
   mark = journal.book.mark()
   var outcomes = List<Text>()
@@ -59,14 +39,14 @@ fn main() -> u8 {
 
   io.rename("{folder}/000000000001.json", "{folder}/backup")
   outcomes.push(outcome_of("check when damaged", () => journal.check_mark(mark)))
-  outcomes.push(outcome_of("recall when damaged", () => recall_all(edit journal, "F1")))
+  outcomes.push(outcome_of("recall when damaged", () => commit_full_recall(edit journal, "F1")))
 
   io.rename("{folder}/backup", "{folder}/000000000001.json")
-  outcomes.push(outcome_of("recall when mended", () => recall_all(edit journal, "F1")))
-  outcomes.push(outcome_of("recall again", () => recall_all(edit journal, "F2")))
+  outcomes.push(outcome_of("recall when mended", () => commit_full_recall(edit journal, "F1")))
+  outcomes.push(outcome_of("recall again", () => commit_full_recall(edit journal, "F2")))
 
   io.remove_tree(folder)
-  outcomes.push(outcome_of("recall when gone", () => recall_all(edit idle, "F3")))
+  outcomes.push(outcome_of("recall when gone", () => commit_full_recall(edit idle, "F3")))
 
   lost = "000000000001.json is missing from the journal"
   nothing_left = "the open loans can meet a recall of at most 0 shares"

@@ -2,8 +2,9 @@
 
 import grants
 import io
-import recalls { Damage, Journal, Loan, Mark, Recall, Return }
+import recalls { Damage, Journal, Loan, Mark, Return }
 import time { Date }
+import ./scratch { commit_recall, loans_to_make, new_journal, nth_loan }
 
 const folder: Path = "tmp/real_disk"
 
@@ -11,24 +12,12 @@ const folder: Path = "tmp/real_disk"
 fn write_history(edit journal: Journal, loans: Int) {
   for n in 0..loans {
     opened = Date { year: 2026, month: 1 + n % 12, day: 1 + n % 28 }
-    journal.record_loan(Loan {
-      id: "L{n}",
-      security: "ACME",
-      borrower: "Birch",
-      opened,
-      quantity: 250,
-    })
+    journal.record_loan(Loan { ..nth_loan(n, 250), opened })
   }
 
   // Small recalls take half of the whole lots, and then one large recall takes the rest.
-  for n in 0..loans {
-    split = journal.split(Recall { id: "R{n}", security: "ACME", quantity: 100, lot_size: 100 })
-    journal.commit(take split)
-  }
-
-  split =
-    journal.split(Recall { id: "rest", security: "ACME", quantity: 100 * loans, lot_size: 100 })
-  journal.commit(take split)
+  for n in 0..loans { commit_recall(edit journal, "R{n}", 100) }
+  commit_recall(edit journal, "rest", 100 * loans)
 
   for n in 0..loans {
     _ = journal.record_return(Return { id: "T{n}", loan: "L{n}", quantity: 150 })
@@ -46,16 +35,10 @@ fn notices_lost_entry(mark: Mark) -> Bool {
 }
 
 fn main() -> u8 {
-  loans = match Env.args() {
-    [count] => count.to_int() else return 2
-    else => 500
-  }
-
-  if io.exists(folder) { io.remove_tree(folder) }
-  io.make_folders(folder)
+  loans = loans_to_make() else return 2
+  var journal = new_journal(folder)
 
   start = Clock.monotonic()
-  var journal = Journal.open(grants.writable(folder))
   write_history(edit journal, loans)
   written = Clock.monotonic()
   mark = Mark.parse(journal.book.mark().text())

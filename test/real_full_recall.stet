@@ -3,46 +3,29 @@
 
 import grants
 import io
-import recalls { FullRecall, Journal, Loan, Refusal }
-import time { Date }
+import recalls { Journal, Refusal }
+import ./scratch { commit_full_recall, loans_to_make, new_journal, nth_loan }
 
 const folder: Path = "tmp/real_full_recall"
 
 // Returns false if the full recall is already recorded.
-fn recall_all(edit journal: Journal) -> Bool {
-  full = FullRecall { id: "F", security: "ACME", lot_size: 100 }
-  split = journal.split_full(full) catch Refusal.duplicate_id(_) { return false }
-  journal.commit(take split)
+fn try_full_recall(edit journal: Journal) -> Bool {
+  commit_full_recall(edit journal, "F") catch Refusal.duplicate_id(_) { return false }
   true
 }
 
 fn main() -> u8 {
-  loans = match Env.args() {
-    [count] => count.to_int() else return 2
-    else => 500
-  }
+  loans = loans_to_make() else return 2
+  var journal = new_journal(folder)
 
-  if io.exists(folder) { io.remove_tree(folder) }
-  io.make_folders(folder)
-
-  var journal = Journal.open(grants.writable(folder))
-  opened = Date { year: 2027, month: 1, day: 4 }
-  for n in 0..loans {
-    journal.record_loan(Loan {
-      id: "L{n}",
-      security: "ACME",
-      borrower: "Birch",
-      opened,
-      quantity: 300,
-    })
-  }
+  for n in 0..loans { journal.record_loan(nth_loan(n, 300)) }
 
   start = Clock.monotonic()
-  is_recorded = recall_all(edit journal)
+  is_recorded = try_full_recall(edit journal)
   Console.print("{loans} loans: recalled in {Clock.monotonic() - start}")
 
   var reopened = Journal.open(grants.writable(folder), journal.book.mark())
-  is_repeated = recall_all(edit reopened)
+  is_repeated = try_full_recall(edit reopened)
   io.remove_tree(folder)
 
   is_right = is_recorded

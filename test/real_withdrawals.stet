@@ -3,27 +3,16 @@
 
 import grants
 import io
-import recalls { Journal, Loan, Recall, Withdrawal }
-import time { Date }
+import recalls { Journal, Withdrawal }
+import ./scratch { commit_recall, loans_to_make, new_journal, nth_loan }
 
 const folder: Path = "tmp/real_withdrawals"
 
 // Small withdrawals call off half of the recall, and then a large one all but a share of the rest.
 // Returns how many releases that one had.
 fn write_history(edit journal: Journal, loans: Int) -> Int {
-  opened = Date { year: 2027, month: 1, day: 4 }
-  for n in 0..loans {
-    journal.record_loan(Loan {
-      id: "L{n}",
-      security: "ACME",
-      borrower: "Birch",
-      opened,
-      quantity: 100,
-    })
-  }
-
-  split = journal.split(Recall { id: "R", security: "ACME", quantity: 100 * loans, lot_size: 100 })
-  journal.commit(take split)
+  for n in 0..loans { journal.record_loan(nth_loan(n, 100)) }
+  commit_recall(edit journal, "R", 100 * loans)
 
   for n in 0..loans {
     _ = journal.record_withdrawal(Withdrawal { id: "W{n}", recall: "R", quantity: 50 })
@@ -33,16 +22,10 @@ fn write_history(edit journal: Journal, loans: Int) -> Int {
 }
 
 fn main() -> u8 {
-  loans = match Env.args() {
-    [count] => count.to_int() else return 2
-    else => 500
-  }
-
-  if io.exists(folder) { io.remove_tree(folder) }
-  io.make_folders(folder)
+  loans = loans_to_make() else return 2
+  var journal = new_journal(folder)
 
   start = Clock.monotonic()
-  var journal = Journal.open(grants.writable(folder))
   releases = write_history(edit journal, loans)
   written = Clock.monotonic()
   book = Journal.open(grants.writable(folder), journal.book.mark()).book

@@ -1,13 +1,10 @@
-// Tests the marks that a caller keeps outside the journal's folder.
+// Tests which mark a journal gives, and that a caller can keep it as text.
 
 import grants
 import io
-import recalls { Damage, Mark, NotAMark, Return }
-import ../samples { loan_of, recall_of }
-import ./desk {
-  commit_recall, move_out, new_disk, odd_lot_loans, path_of, put_back, reopen, reopen_with,
-  replay_with,
-}
+import recalls { Mark, NotAMark, Return }
+import ../samples { recall_of }
+import ./desk { commit_recall, new_disk, odd_lot_loans, path_of, reopen, reopen_with }
 
 with Fs, Disk, FileInfo, FileControl = new_disk()
 
@@ -38,37 +35,6 @@ test "a journal's mark is fixed, however many of its files are in the older form
 
   mark = "recalls-4-f29d624d2210d3ec"
   expect reopen_with(Mark.parse(mark)).book.mark().text() == mark
-}
-
-test "shares aren't recalled again because the newest file was lost" {
-  var journal = odd_lot_loans()
-  commit_recall(edit journal, "R1", 700)
-  mark = Mark.parse(journal.book.mark().text())
-  move_out(3)
-  expect reopen_with(mark) fails Damage { number: 3, fault: :missing }
-  expect replay_with(mark) fails Damage { number: 3, fault: :missing }
-
-  put_back(3)
-  expect replay_with(mark).size() == 3
-  journal = reopen_with(mark)
-  expect commit_recall(edit journal, "R2", 700) fails :cannot_split(100)
-}
-
-test "another recall in a lost one's place doesn't pass for it" {
-  var journal = odd_lot_loans()
-  commit_recall(edit journal, "R1", 700)
-  mark = Mark.parse(journal.book.mark().text())
-  io.remove(path_of(3))
-
-  journal = reopen()
-  commit_recall(edit journal, "R2", 700)
-  expect reopen_with(mark) fails Damage { number: 3, fault: :unreadable(_) }
-
-  journal.record_loan(loan_of("L3", 6, 100))
-  expect reopen_with(mark) fails Damage { number: 3, fault: :unreadable(_) }
-
-  for number in 1..=4 { io.remove(path_of(number)) }
-  expect reopen_with(mark) fails Damage { number: 1, fault: :missing }
 }
 
 test "text that isn't a mark gives nothing to open the folder with" {

@@ -1,11 +1,46 @@
-// Tests each way to check a mark, on a folder that has lost entries and may have gained others.
+// Tests whether a folder matches a mark, when it has lost entries and may have gained others.
+// Opening, replaying and checking have to agree.
 
 import io
 import recalls { Book, Damage, Journal, Mark }
 import ../samples { loan_of }
-import ./desk { move_out, new_disk, path_of, put_back, reopen, reopen_with, replay_with }
+import ./desk {
+  commit_recall, move_out, new_disk, odd_lot_loans, path_of, put_back, reopen, reopen_with,
+  replay_with,
+}
 
 with Fs, Disk, FileInfo, FileControl = new_disk()
+
+test "shares aren't recalled again because the newest file was lost" {
+  var journal = odd_lot_loans()
+  commit_recall(edit journal, "R1", 700)
+  mark = Mark.parse(journal.book.mark().text())
+  move_out(3)
+  expect reopen_with(mark) fails Damage { number: 3, fault: :missing }
+  expect replay_with(mark) fails Damage { number: 3, fault: :missing }
+
+  put_back(3)
+  expect replay_with(mark).size() == 3
+  journal = reopen_with(mark)
+  expect commit_recall(edit journal, "R2", 700) fails :cannot_split(100)
+}
+
+test "another recall in a lost one's place doesn't pass for it" {
+  var journal = odd_lot_loans()
+  commit_recall(edit journal, "R1", 700)
+  mark = Mark.parse(journal.book.mark().text())
+  io.remove(path_of(3))
+
+  journal = reopen()
+  commit_recall(edit journal, "R2", 700)
+  expect reopen_with(mark) fails Damage { number: 3, fault: :unreadable(_) }
+
+  journal.record_loan(loan_of("L3", 6, 100))
+  expect reopen_with(mark) fails Damage { number: 3, fault: :unreadable(_) }
+
+  for number in 1..=4 { io.remove(path_of(number)) }
+  expect reopen_with(mark) fails Damage { number: 1, fault: :missing }
+}
 
 const history = 6
 

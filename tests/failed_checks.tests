@@ -1,5 +1,5 @@
-// Tests what a check says of an open journal whose folder has gone wrong, and what the journal does
-// once one has failed.
+// Tests how `check_mark` fails when the folder has gone wrong, and what the journal does after
+// that.
 
 import io
 import recalls { Allocation, Damage, Journal, Mark, Refusal }

@@ -405,7 +405,9 @@ fn take_step(
   }
 }
 
-fn compare(steps: [Step], scale: Scale) {
+// A check reads the whole folder, so `most_checks` can limit how many of the history's marks are
+// checked. Those are evenly spaced, and end with the newest.
+fn compare(steps: [Step], scale: Scale, most_checks: Int? = none) {
   var journal = reopen(), model = Model {}
   var other = reopen()
   var marks: List<Mark> = [journal.book.mark()]
@@ -422,18 +424,17 @@ fn compare(steps: [Step], scale: Scale) {
   journal.refresh()
   expect reopen().book == journal.book
 
-  // There was one mark for each length of the history, and they still pass. A check reads the whole
-  // folder, so a long history has evenly spaced ones checked, ending with the newest.
+  // There was one mark for each length of the history, and they still pass.
   expect marks.size == model.recorded.size + 1
-  for run in marks.chunks(marks.size.ceil_div(32)) { other.check_mark(run[run.size - 1]) }
+  spacing = marks.size.ceil_div(most_checks else marks.size)
+  for run in marks.chunks(spacing) { other.check_mark(run[run.size - 1]) }
 }
 
 test "the journal agrees with the model" (steps: List<Step>, scale: Scale) { compare(steps, scale) }
 
 // Generated lists are mostly too short to build up a queue of recalls.
-test "the journal agrees with the model over a long history" {
-  var rng = random.new(each(1, 2, 3)), steps = List<Step>()
-  (withdraws, recalls_all) = each((false, false), (true, false), (true, true))
+fn long_history(seed: Int, withdraws: Bool, recalls_all: Bool) -> List<Step> {
+  var rng = random.new(seed), steps = List<Step>()
   for _ in 0..420 {
     security = Security.all[rng.below(2)]
     steps.push(match rng.below(21) {
@@ -456,7 +457,18 @@ test "the journal agrees with the model over a long history" {
     }
   }
 
-  compare(steps, each(1, 2_500, 1_000_000_000_000))
+  steps
+}
+
+test "the journal agrees with the model over a long history" {
+  (withdraws, recalls_all) = each((false, false), (true, false), (true, true))
+  steps = long_history(each(1, 2, 3), withdraws, recalls_all)
+  compare(steps, each(1, 2_500, 1_000_000_000_000), most_checks: 32)
+}
+
+test "every mark of a long history still passes" {
+  set_time_limit(120s)
+  compare(long_history(1, withdraws: true, recalls_all: true), 2_500)
 }
 
 // With many recalls waiting on a few loans, returns settle recalls that other loans were asked for,

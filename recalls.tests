@@ -1,6 +1,8 @@
 import io
 import ./samples { loan_of, recall_of }
-import ./tests/desk { commit_recall, new_disk, owed, path_of, reopen, with_loans }
+import ./tests/desk {
+  commit_full_recall, commit_recall, new_disk, owed, path_of, reopen, two_loans, with_loans,
+}
 
 with Fs, Disk, FileInfo, FileControl = new_disk()
 
@@ -18,6 +20,13 @@ test "reopening the folder rebuilds every loan and recall" {
   expect reopened.book.size() == 5 and reopened.book == journal.book
   expect owed(reopened) == "b 0, a 200"
   expect reopened.book.all_recalls().map(state => state.outstanding) == [80, 120]
+}
+
+test "each recall has its own lot size" {
+  var journal = two_loans()
+  expect commit_recall(edit journal, "R1", 250, lot_size: 1) == "250: L1 250"
+  expect commit_recall(edit journal, "R2", 333, lot_size: 7) == "333: L1 49, L2 284"
+  expect owed(reopen()) == "L1 299, L2 284"
 }
 
 test "a cancelled split and a refused recall leave no trace" {
@@ -134,6 +143,19 @@ test "an auditor replays the entries in order, with only a right to read" {
   expect book == journal.book and Fs.changes_tried == changes
   expect seen.map(((number, _)) => number) == [1, 2, 3]
   expect seen[0].1 == :loan(loan_of("b", 9, 300))
+}
+
+data Objection { number: Int }
+
+test "a replay stops with its visitor's own failure" {
+  var journal = two_loans(), seen = List<Int>()
+  commit_full_recall(edit journal, "F1")
+  expect replay(grants.readable("desk"), (number, _) => {
+    seen.push(number)
+    if number == 2 { fail Objection { number } }
+  }) fails Objection { number: 2 }
+
+  expect seen == [1, 2]
 }
 
 test "a missing folder isn't taken for an empty journal" {

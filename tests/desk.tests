@@ -47,6 +47,14 @@ pub fn odd_lot_loans() -> Journal {
   with_loans([loan_of("L1", 4, 250), Loan { ..loan_of("L2", 5, 600), borrower: "Cedar" }])
 }
 
+// Returns the mark of another journal, which has two other entries.
+pub fn foreign_mark() -> Mark {
+  io.make_folders("foreign")
+  var journal = reopen("foreign")
+  for id in ["X1", "X2"] { journal.record_loan(loan_of(id, 1, 300)) }
+  journal.book.mark()
+}
+
 // Returns what each loan owes, in the order they were recorded, as in "L1 300, L2 0".
 pub fn owed(journal: Journal) -> Text {
   journal.book.all_loans().map(state => "{state.loan.id} {state.recalled}").join(", ")

@@ -6,8 +6,8 @@ import recalls { Allocation, Damage, Journal, Mark, Refusal }
 import ../samples { loan_of, recall_of }
 import ./calls { Call, make }
 import ./desk {
-  commit_full_recall, commit_recall, move_out, new_disk, path_of, put_back, reopen, reopen_with,
-  two_loans,
+  commit_full_recall, commit_recall, foreign_mark, move_out, new_disk, path_of, put_back, reopen,
+  reopen_with, two_loans,
 }
 
 with Fs, Disk, FileInfo, FileControl = new_disk()
@@ -40,7 +40,7 @@ test "shares aren't recalled again after a check has found their recall missing"
 
 test "a split isn't committed after a failed check, until the folder is opened again" {
   var journal = two_loans()
-  foreign = write_history("theirs")[2]
+  foreign = foreign_mark()
   split = journal.split(recall_of("R1", 100))
   expect split.allocations == [Allocation { loan: "L1", quantity: 100 }]
   expect journal.check_mark(foreign) fails Damage { number: 2, fault: :unreadable(_) }
@@ -108,6 +108,58 @@ test "every mark that has failed has to pass before anything is recorded" {
   put_back(4)
   journal.record_loan(loan_of("L3", 6, 100))
   expect journal.book.size() == 5 and reopen().book == journal.book
+}
+
+test "a check that fails with an I/O error stops nothing" {
+  var journal = two_loans()
+  mark = journal.book.mark()
+  move_out(1)
+  io.make_folders(path_of(1))
+  expect journal.check_mark(mark) fails io.Error(_)
+  commit_full_recall(edit journal, "F1")
+  expect journal.book.size() == 3
+
+  io.remove_tree(path_of(1))
+  put_back(1)
+  expect journal.check_mark(mark) succeeds
+}
+
+test "an I/O error doesn't lift a check that failed with damage" {
+  var journal = two_loans()
+  mark = journal.book.mark()
+  move_out(1)
+  expect journal.check_mark(mark) fails Damage { number: 1, fault: :missing }
+
+  io.make_folders(path_of(1))
+  expect commit_full_recall(edit journal, "F1") fails io.Error(_)
+
+  io.remove_tree(path_of(1))
+  expect commit_full_recall(edit journal, "F1") fails Damage { number: 1, fault: :missing }
+
+  put_back(1)
+  commit_full_recall(edit journal, "F1")
+  expect journal.book.size() == 3
+}
+
+test "a call fails as the earliest failed check would, until the folder is opened again" {
+  var journal = two_loans()
+  commit_full_recall(edit journal, "F1")
+  recalled = journal.book.mark()
+  foreign = foreign_mark()
+  move_out(3)
+
+  journal = reopen()
+  expect journal.check_mark(recalled) fails Damage { number: 3, fault: :missing }
+  expect journal.check_mark(foreign) fails Damage { number: 2, fault: :unreadable(_) }
+  loan = loan_of("L3", 6, 100)
+  expect journal.record_loan(loan) fails Damage { number: 3, fault: :missing }
+
+  put_back(3)
+  expect journal.record_loan(loan) fails Damage { number: 2, fault: :unreadable(_) }
+
+  journal = reopen()
+  journal.record_loan(loan)
+  expect journal.book.size() == 4
 }
 
 const history = 5

@@ -117,6 +117,14 @@ test "an odd lot before the last loan stops a full recall, but there are two way
   expect owed(journal) == "L1 250, L2 600, L3 450"
 }
 
+test "a withdrawal can leave an odd lot that stops the next full recall" {
+  var journal = two_loans()
+  commit_full_recall(edit journal, "F1")
+  expect withdraw(edit journal, "W1", "F1", 650) == "F1/L2 600, F1/L1 50"
+  expect commit_full_recall(edit journal, "F2") fails :cannot_split(600)
+  expect commit_full_recall(edit journal, "F2", lot_size: 50) == "650: L1 50, L2 600"
+}
+
 // Splits the full recall F1, lets another writer act, and then commits the split.
 fn commit_full_late<E>(edit journal: Journal, meanwhile: fn(edit Journal) fails E) {
   var other = reopen()

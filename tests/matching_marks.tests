@@ -1,12 +1,13 @@
 // Tests whether a folder matches a mark, when it has lost entries and may have gained others.
 // Opening, replaying and checking have to agree.
 
+import grants
 import io
 import recalls { Book, Damage, Journal, Mark }
 import ../samples { loan_of }
 import ./desk {
-  commit_recall, move_out, new_disk, odd_lot_loans, path_of, put_back, reopen, reopen_with,
-  replay_with,
+  commit_full_recall, commit_recall, foreign_mark, move_out, new_disk, odd_lot_loans, path_of,
+  put_back, reopen, reopen_with, replay_with, two_loans,
 }
 
 with Fs, Disk, FileInfo, FileControl = new_disk()
@@ -40,6 +41,18 @@ test "another recall in a lost one's place doesn't pass for it" {
 
   for number in 1..=4 { io.remove(path_of(number)) }
   expect reopen_with(mark) fails Damage { number: 1, fault: :missing }
+}
+
+test "a replay against a foreign mark stops before it visits that mark's last entry" {
+  var journal = two_loans(), seen = List<Int>()
+  commit_full_recall(edit journal, "F1")
+  foreign = foreign_mark()
+  expect recalls.replay(
+    grants.readable("desk"),
+    (number, _) => seen.push(number),
+    foreign,
+  ) fails Damage { number: 2, fault: :unreadable(_) }
+  expect seen == [1]
 }
 
 const history = 6

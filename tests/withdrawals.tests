@@ -3,7 +3,8 @@
 import recalls { Journal, Loan }
 import ../samples { loan_of, recall_of }
 import ./desk {
-  commit_recall, give_back, new_disk, odd_lot_loans, owed, reopen, text_of_releases, withdraw,
+  commit_recall, give_back, new_disk, odd_lot_loans, owed, reopen, text_of_releases, two_loans,
+  withdraw,
 }
 
 with Fs, Disk, FileInfo, FileControl = new_disk()
@@ -70,6 +71,19 @@ test "releases carry on through earlier recalls, whether they're waiting or not"
   expect journal.state("R2") == "waits for 100, withdrawn 0, unpaid L2 0"
   expect owed(journal) == "L1 100, L2 0, L3 0"
   expect give_back(edit journal, "T2", "L1", 100) == "R2 100"
+}
+
+test "releases go back in the order of the allocations, though an older loan was recorded late" {
+  var journal = two_loans()
+  expect commit_recall(edit journal, "R1", 400) == "400: L1 300, L2 100"
+  journal.record_loan(loan_of("L0", 2, 200))
+  expect commit_recall(edit journal, "R2", 300) == "300: L0 200, L2 100"
+  expect give_back(edit journal, "T1", "L0", 200) == "R1 200"
+
+  expect withdraw(edit journal, "W1", "R2", 300) == "R2/L2 100, R1/L2 100, R1/L1 100"
+  expect journal.state("R1") == "waits for 200, withdrawn 0, unpaid L1 200, L2 0"
+  expect journal.state("R2") == "waits for 0, withdrawn 300, unpaid L0 0, L2 0"
+  expect owed(journal) == "L1 200, L2 0, L0 0"
 }
 
 test "no more is withdrawn than the recall waits for, though more is unpaid" {

@@ -9,8 +9,8 @@ import crc
 import grants
 import io
 import json { Json, RawJson }
-import ./book { Refusal }
 import ./entries { Entry }
+import ./refusals { Refusal }
 
 // The folder doesn't hold a journal that can be replayed. `number` is the first entry at fault.
 pub data Damage { number: Int, fault: Fault }

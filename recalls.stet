@@ -12,10 +12,11 @@ must only panic explicitly
 
 import grants
 import io
-import ./book as books { full_form, is_true_of_id }
+import ./book as books { full_form }
 import ./entries
 import ./entry_files { Chain }
 import ./marks { empty_mark }
+import ./refusals { is_true_of_id }
 import ./splitting {
   asks_for_all, can_meet, can_meet_all, is_all_recalled, is_largest, is_lawful, is_most,
 }
@@ -42,7 +43,7 @@ pub type Unpaid = books.Unpaid
 pub type Mark = marks.Mark
 pub type NotAMark = marks.NotAMark
 
-pub type Refusal = books.Refusal
+pub type Refusal = refusals.Refusal
 pub type Damage = entry_files.Damage
 pub type Fault = entry_files.Fault
 

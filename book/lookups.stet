@@ -84,7 +84,7 @@ pub fn Book.all_loans(self) -> List<LoanState> {
   claim result.size == @loans.size
   claim every at, id in @loans.keys() { @loan(id) == result[at] }
 
-  balances = @balances_by_id()
+  balances = @gather_by_id(position => position.loans[..], balance => balance.loan)
   @loans.map((id, loan) => state_of_loan(loan, balances.get(id)))
 }
 
@@ -93,7 +93,7 @@ pub fn Book.all_recalls(self) -> List<RecallState> {
   claim result.size == @recalls.size
   claim every at, id in @recalls.keys() { @recall(id) == result[at] }
 
-  outstanding = @outstanding_by_id()
+  outstanding = @gather_by_id(position => position.recalls[..], waiting => waiting.recall)
   @recalls.map((id, entry) => @state_of_recall(entry, outstanding.get(id)))
 }
 
@@ -113,70 +113,27 @@ fn Book.state_of_recall(self, entry: RecallEntry, waiting: Outstanding?) -> Reca
   }
 }
 
-// The lists use these two maps, so that they needn't search a security for each of its loans or
-// recalls.
-fn Book.balances_by_id(self) -> Map<Text, Balance> {
-  claim every id, loan in @loans {
-    result.get(id) == @balances(loan.security).first_where(balance => balance.loan == id)
+// Gathers one list from every position into a map, so that `all_loans` and `all_recalls` needn't
+// search a security for each of its loans or recalls.
+fn Book.gather_by_id<T: Copy + Equal + Owned>(
+  self,
+  list_of: pure fn(Position) -> [T],
+  id_of: pure fn(T) -> Str,
+) -> Map<Text, T> {
+  claim every id, item in result {
+    id_of(item) == id and any _, position in @positions { list_of(position).has(item) }
   }
 
-  var balances = Map<Text, Balance>()
-  for security, position in @positions {
-    invariant every id, loan in @loans {
-      balances.get(id)
-        == if _rest.has(loan.security) {
-          none
-        } else {
-          @balances(loan.security).first_where(balance => balance.loan == id)
-        }
-    }
-
-    prove every id, loan in @loans {
-      loan.security == security or position.loans.first_where(it => it.loan == id) is none
-    }
-
-    spec before = balances
-    for at, balance in position.loans {
-      invariant every id: Text {
-        balances.get(id)
-          == (position.loans[..at].first_where(it => it.loan == id) else before.get(id))
-      }
-
-      balances[balance.loan] = balance
-    }
+  claim every _, position in @positions {
+    every item in list_of(position) { result.has(id_of(item)) }
   }
 
-  balances
-}
-
-fn Book.outstanding_by_id(self) -> Map<Text, Outstanding> {
-  claim every id, entry in @recalls {
-    result.get(id) == @outstanding(entry.recall.security).first_where(it => it.recall == id)
-  }
-
-  var outstanding = Map<Text, Outstanding>()
+  var items = Map<Text, T>()
   for _, position in @positions {
-    invariant every id, entry in @recalls {
-      outstanding.get(id)
-        == if _rest.has(entry.recall.security) {
-          none
-        } else {
-          @outstanding(entry.recall.security).first_where(it => it.recall == id)
-        }
-    }
-
-    spec before = outstanding
-    for at, waiting in position.recalls {
-      invariant every id: Text {
-        outstanding.get(id)
-          == (position.recalls[..at].first_where(it => it.recall == id) else before.get(id))
-      }
-
-      outstanding[waiting.recall] = waiting
-    }
+    for item in list_of(position) { items[id_of(item)] = item }
   }
 
-  outstanding
+  items
 }
 
 // Returns a recall's debts, in the order of its allocations.

@@ -23,9 +23,12 @@ pub type Book {
   recalls: Map<Text, RecallEntry> = Map(),
   returns: Map<Text, ReturnEntry> = Map(),
   withdrawals: Map<Text, WithdrawalEntry> = Map(),
-  withdrawn: Map<Text, Int> = Map(),  // This has the total for each recall that has any.
-  full_recalls: Set<Text> = Set(),    // These left nothing in their security unrecalled.
-  marks: List<Mark> = [empty_mark],   // The book has had each of these in turn.
+  full_recalls: Set<Text> = Set(),   // These left nothing in their security unrecalled.
+  marks: List<Mark> = [empty_mark],  // The book has had each of these in turn.
+
+  // The total withdrawn from each recall that has any. `withdrawals` implies it, but looking up one
+  // recall would then have to go through every withdrawal in the history.
+  withdrawn: Map<Text, Int> = Map(),
 }
   claim @marks.first() == empty_mark
   claim every at, mark in @marks { mark.size == at }

@@ -23,8 +23,10 @@ pub type Book {
   recalls: Map<Text, RecallEntry> = Map(),
   returns: Map<Text, ReturnEntry> = Map(),
   withdrawals: Map<Text, WithdrawalEntry> = Map(),
-  full_recalls: Set<Text> = Set(),   // These left nothing in their security unrecalled.
   marks: List<Mark> = [empty_mark],  // The book has had each of these in turn.
+
+  // The recalls that left nothing in their security unrecalled, even if they gave a quantity.
+  left_nothing: Set<Text> = Set(),
 
   // The total withdrawn from each recall that has any. `withdrawals` implies it, but looking up one
   // recall would then have to go through every withdrawal in the history.
@@ -34,7 +36,7 @@ pub type Book {
   claim every at, mark in @marks { mark.size == at }
   claim every id, loan in @loans { loan.id == id and @positions.has(loan.security) }
   claim every id, entry in @recalls { entry.recall.id == id }
-  claim every id: Text { @recalls.has(id) or not @full_recalls.has(id) }
+  claim every id: Text { @recalls.has(id) or not @left_nothing.has(id) }
   claim every _, position in @positions {
     every id, loan in @loans { open_on(id, position.loans) <= loan.quantity }
   }
@@ -132,9 +134,9 @@ internal fn Book.apply(edit self, entry: Entry) fails Refusal {
   @check(entry)
   match entry {
     :loan(loan) => @apply_loan(loan)
-    :recall(split) => @apply_recall(split)
-    :returned(receipt) => @apply_return(receipt)
-    :withdrawal(notice) => @apply_withdrawal(notice)
+    :recall(recall_entry) => @apply_recall(recall_entry)
+    :returned(return_entry) => @apply_return(return_entry)
+    :withdrawal(withdrawal_entry) => @apply_withdrawal(withdrawal_entry)
   }
 
   @marks.push(@mark().followed_by(entry))
@@ -149,64 +151,63 @@ fn Book.apply_loan(edit self, loan: Loan) {
   @loans[loan.id] = loan
 }
 
-fn Book.apply_recall(edit self, split: RecallEntry) {
-  spec recall = split.recall
+fn Book.apply_recall(edit self, entry: RecallEntry) {
+  spec recall = entry.recall
 
-  proved require @allocations_for(recall) returns allocations and allocations == split.allocations
+  proved require @allocations_for(recall) returns allocations and allocations == entry.allocations
 
-  claim @follows_recall(old self, split)
+  claim @follows_recall(old self, entry)
   claim every at, loan in (old self).balances(recall.security) {
     @balances(recall.security).get(at)
-      == Balance { ..loan, recalled: loan.recalled + asked_of(loan.loan, split.allocations) }
+      == Balance { ..loan, recalled: loan.recalled + asked_of(loan.loan, entry.allocations) }
   }
 
   prove @positions.has(recall.security)
     and can_meet(@positions[recall.security].loans, recall.quantity, recall.lot_size)
-  @positions[split.recall.security].add_recall(split.recall) catch _ {
+  @positions[entry.recall.security].add_recall(entry.recall) catch _ {
     panic("the recall was just checked")
   }
 
-  @recalls[split.recall.id] = split
-  if @positions[split.recall.security].loans.all(loan => loan.recalled == loan.open) {
-    @full_recalls.add(split.recall.id)
+  @recalls[entry.recall.id] = entry
+  if @positions[entry.recall.security].loans.all(loan => loan.recalled == loan.open) {
+    @left_nothing.add(entry.recall.id)
   }
 }
 
-fn Book.apply_return(edit self, receipt: ReturnEntry) {
-  proved require @settlements_for(receipt.returned) returns settlements
-    and settlements == receipt.settlements
+fn Book.apply_return(edit self, entry: ReturnEntry) {
+  proved require @settlements_for(entry.returned) returns settlements
+    and settlements == entry.settlements
 
-  claim @follows_return(old self, receipt)
+  claim @follows_return(old self, entry)
   claim every security: Text {
     spares_newer((old self).outstanding(security), @outstanding(security))
   }
 
-  security = @loans[receipt.returned.loan].security
-  @positions[security].add_return(receipt.returned) catch _ { panic("the return was just checked") }
+  security = @loans[entry.returned.loan].security
+  @positions[security].add_return(entry.returned) catch _ { panic("the return was just checked") }
 
-  @returns[receipt.returned.id] = receipt
+  @returns[entry.returned.id] = entry
 
   // What a recall no longer waits for has been settled.
   prove every id: Text {
     due_to(id, @positions[security].recalls)
-        == due_to(id, (old @positions)[security].recalls) - given_to(id, receipt.settlements)
-      and settled_on(id, @returns)
-        == settled_on(id, old @returns) + given_to(id, receipt.settlements)
+        == due_to(id, (old @positions)[security].recalls) - given_to(id, entry.settlements)
+      and settled_on(id, @returns) == settled_on(id, old @returns) + given_to(id, entry.settlements)
   }
 
   prove every id: Text {
-    @recalls.get(id)?.recall.security == security or given_to(id, receipt.settlements) == 0
+    @recalls.get(id)?.recall.security == security or given_to(id, entry.settlements) == 0
   }
 }
 
-fn Book.apply_withdrawal(edit self, notice: WithdrawalEntry) {
-  proved require @releases_for(notice.withdrawal) returns releases and releases == notice.releases
+fn Book.apply_withdrawal(edit self, entry: WithdrawalEntry) {
+  proved require @releases_for(entry.withdrawal) returns releases and releases == entry.releases
 
-  claim @follows_withdrawal(old self, notice)
+  claim @follows_withdrawal(old self, entry)
 
-  withdrawal = notice.withdrawal
+  withdrawal = entry.withdrawal
   security = @recalls[withdrawal.recall].recall.security
   @positions[security].add_withdrawal(withdrawal)
   @withdrawn.get_or_insert(withdrawal.recall, 0) += withdrawal.quantity
-  @withdrawals[withdrawal.id] = notice
+  @withdrawals[withdrawal.id] = entry
 }

@@ -343,7 +343,7 @@ pub fn Journal.split_full(edit self, full: FullRecall) -> Split fails Refusal | 
   claim @remembers(old @failed_marks)
 
   @get_ready()
-  RecallEntry { recall, allocations } = @book.entry_for(full)
+  RecallEntry { recall, allocations } = @book.full_recall_entry(full)
   Split { recall, allocations, is_full: true }
 }
 

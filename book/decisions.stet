@@ -24,7 +24,7 @@ internal fn Book.allocations_for(self, recall: Recall) -> List<Allocation> fails
 }
 
 // Returns the recall that a full recall comes to, and its allocations.
-internal fn Book.entry_for(self, full: FullRecall) -> RecallEntry fails Refusal {
+internal fn Book.full_recall_entry(self, full: FullRecall) -> RecallEntry fails Refusal {
   spec loans = @balances(full.security)
 
   claim succeeds == (not @recalls.has(full.id) and can_meet_all(loans, full.lot_size))
@@ -42,7 +42,7 @@ internal fn Book.entry_for(self, full: FullRecall) -> RecallEntry fails Refusal 
   FullRecall { id, security, lot_size } = full
   if @recalls.get(id) is some(entry) {
     is_same = entry.recall.security == security and entry.recall.lot_size == lot_size
-    fail if is_same and @full_recalls.has(id) { :duplicate_id(id) } else { :id_clash(id) }
+    fail if is_same and @left_nothing.has(id) { :duplicate_id(id) } else { :id_clash(id) }
   }
 
   (quantity, allocations) = allocate_all(@balances(security), lot_size) catch Shortfall(shortfall) {
@@ -52,19 +52,22 @@ internal fn Book.entry_for(self, full: FullRecall) -> RecallEntry fails Refusal 
   RecallEntry { recall: Recall { id, security, quantity, lot_size }, allocations }
 }
 
-// Fails unless `split` is just what a full recall with its id, security and lot size now comes to.
-internal fn Book.check_full(self, split: RecallEntry) fails Refusal {
-  claim succeeds == @accepts_as_full(split)
+// Fails unless `entry` is just what a full recall with its id, security and lot size now comes to.
+internal fn Book.check_full(self, entry: RecallEntry) fails Refusal {
+  claim succeeds == @accepts_as_full(entry)
   claim if succeeds {
-    @accepts(:recall(split)) and asks_for_all(split.allocations, @balances(split.recall.security))
+    @accepts(:recall(entry)) and asks_for_all(entry.allocations, @balances(entry.recall.security))
   }
 
-  claim if fails Refusal(why) { @is_true_of_full_id(why, full_form(split.recall)) }
+  claim if fails Refusal(why) { @is_true_of_full_id(why, full_form(entry.recall)) }
   claim if fails Refusal(why) { why is :duplicate_id(_) | :id_clash(_) | :stale }
 
-  Recall { id, security, lot_size, .. } = split.recall
-  now = @entry_for(FullRecall { id, security, lot_size }) catch :cannot_split(_) { fail :stale }
-  if split != now { fail :stale }
+  Recall { id, security, lot_size, .. } = entry.recall
+  now = @full_recall_entry(FullRecall { id, security, lot_size }) catch :cannot_split(_) {
+    fail :stale
+  }
+
+  if entry != now { fail :stale }
 }
 
 internal fn Book.settlements_for(self, returned: Return) -> List<Settlement> fails Refusal {
@@ -100,11 +103,11 @@ internal fn Book.releases_for(self, withdrawal: Withdrawal) -> List<Release> fai
     fail id_taken(withdrawal.id, withdrawal, entry.withdrawal)
   }
 
-  split = @recalls.get(withdrawal.recall) else fail :unknown_recall(withdrawal.recall)
-  waiting = @outstanding(split.recall.security).first_where(it => it.recall == withdrawal.recall)
+  recall = (@recalls.get(withdrawal.recall) else fail :unknown_recall(withdrawal.recall)).recall
+  waiting = @outstanding(recall.security).first_where(it => it.recall == withdrawal.recall)
   outstanding = waiting?.quantity else 0
   if withdrawal.quantity > outstanding { fail :exceeds_recall(outstanding) }
-  @positions[split.recall.security].releases_for(withdrawal)
+  @positions[recall.security].releases_for(withdrawal)
 }
 
 // Fails unless `entry` is just what the rules give for the book as it stands.
@@ -117,10 +120,16 @@ internal fn Book.check(self, entry: Entry) fails Refusal {
     :loan(loan) => if @loans.get(loan.id) is some(recorded) {
       fail id_taken(loan.id, loan, recorded)
     }
-    :recall(split) => if split.allocations != @allocations_for(split.recall) { fail :stale }
-    :returned(receipt) => if receipt.settlements != @settlements_for(receipt.returned) {
+    :recall(RecallEntry { recall, allocations }) => if allocations != @allocations_for(recall) {
       fail :stale
     }
-    :withdrawal(notice) => if notice.releases != @releases_for(notice.withdrawal) { fail :stale }
+    :returned(ReturnEntry { returned, settlements }) => if settlements
+        != @settlements_for(returned) {
+      fail :stale
+    }
+    :withdrawal(WithdrawalEntry { withdrawal, releases }) => if releases
+        != @releases_for(withdrawal) {
+      fail :stale
+    }
   }
 }

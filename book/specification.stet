@@ -36,17 +36,18 @@ spec fn Book.debts(self, security: Str) -> Debts {
 spec fn settled_on(recall: Str, returns: Map<Text, ReturnEntry>) -> Int {
   claim result >= 0
 
-  returns.values().sum(receipt => given_to(recall, receipt.settlements))
+  returns.values().sum(entry => given_to(recall, entry.settlements))
 }
 
 internal spec fn Book.accepts(self, entry: Entry) -> Bool {
   match entry {
     :loan(loan) => not @loans.has(loan.id)
-    :recall(split) => @allocations_for(split.recall) returns parts and parts == split.allocations
-    :returned(receipt) =>
-      @settlements_for(receipt.returned) returns parts and parts == receipt.settlements
-    :withdrawal(notice) =>
-      @releases_for(notice.withdrawal) returns parts and parts == notice.releases
+    :recall(RecallEntry { recall, allocations }) =>
+      @allocations_for(recall) returns parts and parts == allocations
+    :returned(ReturnEntry { returned, settlements }) =>
+      @settlements_for(returned) returns parts and parts == settlements
+    :withdrawal(WithdrawalEntry { withdrawal, releases }) =>
+      @releases_for(withdrawal) returns parts and parts == releases
   }
 }
 
@@ -55,15 +56,15 @@ internal spec fn full_form(recall: Recall) -> FullRecall {
   FullRecall { id: recall.id, security: recall.security, lot_size: recall.lot_size }
 }
 
-internal spec fn Book.accepts_as_full(self, split: RecallEntry) -> Bool {
-  @entry_for(full_form(split.recall)) returns now and now == split
+internal spec fn Book.accepts_as_full(self, entry: RecallEntry) -> Bool {
+  @full_recall_entry(full_form(entry.recall)) returns now and now == entry
 }
 
 // Whether this full recall counts as recorded, by rule 10 of NOTES.md.
 internal spec fn Book.has_full(self, full: FullRecall) -> Bool {
   @recalls.get(full.id) is some(entry)
     and full_form(entry.recall) == full
-    and @full_recalls.has(full.id)
+    and @left_nothing.has(full.id)
 }
 
 internal spec fn Book.is_true_of_full_id(self, why: Refusal, full: FullRecall) -> Bool {
@@ -110,8 +111,8 @@ spec fn Book.is_lawful_return(self, returned: Return, settlements: [Settlement])
 
 // Whether the releases work back from the recall's last allocation, and add up to the withdrawal.
 spec fn Book.is_lawful_withdrawal(self, withdrawal: Withdrawal, releases: [Release]) -> Bool {
-  split = @recalls.get(withdrawal.recall) else return false
-  debts = @debts(split.recall.security)
+  entry = @recalls.get(withdrawal.recall) else return false
+  debts = @debts(entry.recall.security)
   withdrawal.quantity <= @due_to(withdrawal.recall)
     and releases == releases_from(debts.all[..debts.end_of(withdrawal.recall)], withdrawal.quantity)
     and releases.sum(part => part.quantity) == withdrawal.quantity
@@ -131,9 +132,9 @@ internal spec fn Book.can_withdraw(self, withdrawal: Withdrawal) -> Bool {
 internal spec fn Book.follows(self, was: Book, entry: Entry) -> Bool {
   match entry {
     :loan(loan) => @follows_loan(was, loan)
-    :recall(split) => @follows_recall(was, split)
-    :returned(receipt) => @follows_return(was, receipt)
-    :withdrawal(notice) => @follows_withdrawal(was, notice)
+    :recall(recall_entry) => @follows_recall(was, recall_entry)
+    :returned(return_entry) => @follows_return(was, return_entry)
+    :withdrawal(withdrawal_entry) => @follows_withdrawal(was, withdrawal_entry)
   }
 }
 
@@ -155,34 +156,34 @@ spec fn Book.follows_loan(self, was: Book, loan: Loan) -> Bool {
 
 // A new recall waits for its whole quantity, behind the older ones, and each loan owes what it was
 // asked for. It counts as full if it leaves nothing in its security unrecalled.
-spec fn Book.follows_recall(self, was: Book, split: RecallEntry) -> Bool {
-  recall = split.recall
+spec fn Book.follows_recall(self, was: Book, entry: RecallEntry) -> Bool {
+  recall = entry.recall
   waiting = Outstanding { recall: recall.id, quantity: recall.quantity }
   not was.recalls.has(recall.id)
     and @outstanding(recall.security) == was.outstanding(recall.security) + [waiting]
     and @debts(recall.security)
-      .follows_recall(was.debts(recall.security), recall.id, split.allocations)
+      .follows_recall(was.debts(recall.security), recall.id, entry.allocations)
     and @keeps_other_securities(was, recall.security)
     and @keeps_withdrawals(was)
     and identical(@loans, was.loans)
     and identical(@returns, was.returns)
-    and @full_recalls.has(recall.id) == is_all_recalled(@balances(recall.security))
-    and @full_recalls.has(recall.id)
-      == asks_for_all(split.allocations, was.balances(recall.security))
+    and @left_nothing.has(recall.id) == is_all_recalled(@balances(recall.security))
+    and @left_nothing.has(recall.id)
+      == asks_for_all(entry.allocations, was.balances(recall.security))
     and every id: Text {
-      id == recall.id or @full_recalls.has(id) == was.full_recalls.has(id)
+      id == recall.id or @left_nothing.has(id) == was.left_nothing.has(id)
     }
     and every id: Text {
-      @recalls.get(id) == (if id == recall.id { split } else { was.recalls.get(id) })
+      @recalls.get(id) == (if id == recall.id { entry } else { was.recalls.get(id) })
         and @open_on(id) == was.open_on(id)
-        and @recalled_on(id) == was.recalled_on(id) + asked_of(id, split.allocations)
+        and @recalled_on(id) == was.recalled_on(id) + asked_of(id, entry.allocations)
         and @due_to(id) == (if id == recall.id { recall.quantity } else { was.due_to(id) })
     }
 }
 
 // A return comes off its own loan, recalled shares first, and off the recalls that it settled.
-spec fn Book.follows_return(self, was: Book, receipt: ReturnEntry) -> Bool {
-  returned = receipt.returned
+spec fn Book.follows_return(self, was: Book, entry: ReturnEntry) -> Bool {
+  returned = entry.returned
   security = was.loans.get(returned.loan)?.security else return false
   not was.returns.has(returned.id)
     and @debts(security).follows_return(was.debts(security), returned.loan)
@@ -192,16 +193,16 @@ spec fn Book.follows_return(self, was: Book, receipt: ReturnEntry) -> Bool {
     and @keeps_recalls(was)
     and every id: Text {
       back = if id == returned.loan { returned.quantity } else { 0 }
-      @returns.get(id) == (if id == returned.id { receipt } else { was.returns.get(id) })
+      @returns.get(id) == (if id == returned.id { entry } else { was.returns.get(id) })
         and @open_on(id) == was.open_on(id) - back
         and @recalled_on(id) == max(was.recalled_on(id) - back, 0)
-        and @due_to(id) == was.due_to(id) - given_to(id, receipt.settlements)
+        and @due_to(id) == was.due_to(id) - given_to(id, entry.settlements)
     }
 }
 
 // A withdrawal comes off its own recall, and off what the released loans owe.
-spec fn Book.follows_withdrawal(self, was: Book, notice: WithdrawalEntry) -> Bool {
-  withdrawal = notice.withdrawal
+spec fn Book.follows_withdrawal(self, was: Book, entry: WithdrawalEntry) -> Bool {
+  withdrawal = entry.withdrawal
   security = was.recalls.get(withdrawal.recall)?.recall.security else return false
   not was.withdrawals.has(withdrawal.id)
     and any at, waiting in was.outstanding(security) {
@@ -215,9 +216,9 @@ spec fn Book.follows_withdrawal(self, was: Book, notice: WithdrawalEntry) -> Boo
     and identical(@returns, was.returns)
     and every id: Text {
       off = if id == withdrawal.recall { withdrawal.quantity } else { 0 }
-      @withdrawals.get(id) == (if id == withdrawal.id { notice } else { was.withdrawals.get(id) })
+      @withdrawals.get(id) == (if id == withdrawal.id { entry } else { was.withdrawals.get(id) })
         and @open_on(id) == was.open_on(id)
-        and @recalled_on(id) == was.recalled_on(id) - released_to(id, notice.releases)
+        and @recalled_on(id) == was.recalled_on(id) - released_to(id, entry.releases)
         and @due_to(id) == was.due_to(id) - off
         and @withdrawn_from(id) == was.withdrawn_from(id) + off
     }
@@ -232,7 +233,7 @@ spec fn Book.keeps_other_securities(self, was: Book, security: Str) -> Bool {
 }
 
 spec fn Book.keeps_recalls(self, was: Book) -> Bool {
-  identical(@recalls, was.recalls) and identical(@full_recalls, was.full_recalls)
+  identical(@recalls, was.recalls) and identical(@left_nothing, was.left_nothing)
 }
 
 spec fn Book.keeps_withdrawals(self, was: Book) -> Bool {

@@ -37,17 +37,18 @@ fn run_desk(take folder: grants.Writable) {
 fn describe(entry: Entry) -> Text {
   match entry {
     :loan(loan) => "{loan.id} lends {loan.quantity} {loan.security} to {loan.borrower}"
-    :recall(split) => {
-      parts = split.allocations.map(part => "{part.quantity} from {part.loan}")
-      "{split.recall.id} recalls {parts.join(", ")}"
+    :recall(recall_entry) => {
+      parts = recall_entry.allocations.map(part => "{part.quantity} from {part.loan}")
+      "{recall_entry.recall.id} recalls {parts.join(", ")}"
     }
-    :returned(receipt) => {
-      parts = receipt.settlements.map(part => "{part.quantity} of {part.recall}")
-      "{receipt.returned.id} settles {parts.join(", ")}"
+    :returned(return_entry) => {
+      parts = return_entry.settlements.map(part => "{part.quantity} of {part.recall}")
+      "{return_entry.returned.id} settles {parts.join(", ")}"
     }
-    :withdrawal(notice) => {
-      withdrawal = notice.withdrawal
-      parts = notice.releases.map(part => "{part.quantity} of {part.recall} on {part.loan}")
+    :withdrawal(withdrawal_entry) => {
+      withdrawal = withdrawal_entry.withdrawal
+      parts =
+        withdrawal_entry.releases.map(part => "{part.quantity} of {part.recall} on {part.loan}")
       "{withdrawal.id} withdraws from {withdrawal.recall}, and releases {parts.join(", ")}"
     }
   }

@@ -270,7 +270,7 @@ test "a full recall that races a new loan takes every loan that's recorded befor
   var lent = 0
   book = recalls.replay(grants.readable("desk"), (_, entry) => match entry {
     :loan(loan) => lent += loan.quantity
-    else => expect entry is :recall(split) and split.recall.quantity == lent
+    else => expect entry is :recall(recall_entry) and recall_entry.recall.quantity == lent
   })
 
   expect book.size() == 3

@@ -13,7 +13,7 @@ import ./refusals { Refusal, id_taken, is_true_of_id }
 import ./settling { Outstanding, due_to, given_to, is_oldest_first, is_withdrawn, spares_newer }
 import ./splitting {
   Balance, Shortfall, allocate, allocate_all, asked_of, asks_for_all, can_meet, can_meet_all,
-  is_all_recalled, is_largest, is_lawful, is_most, open_on, recalled_on,
+  is_all_recalled, is_largest, is_lawful, open_on, recalled_on,
 }
 
 // Positions are kept by security, and the rest by id, in the order they were recorded.

@@ -17,9 +17,7 @@ import ./entries
 import ./entry_files { Chain }
 import ./marks { empty_mark }
 import ./refusals { is_true_of_id }
-import ./splitting {
-  asks_for_all, can_meet, can_meet_all, is_all_recalled, is_largest, is_lawful, is_most,
-}
+import ./splitting { asks_for_all, can_meet, can_meet_all, is_all_recalled, is_largest, is_lawful }
 
 pub type Quantity = entries.Quantity
 pub type Loan = entries.Loan
@@ -300,7 +298,7 @@ pub fn Journal.split(edit self, recall: Recall) -> Split fails Refusal | Damage 
   }
 
   claim if fails Refusal(:cannot_split(most)) {
-    is_most(most, @book.balances(recall.security), recall.lot_size)
+    is_largest(most, @book.balances(recall.security), recall.lot_size)
   }
 
   claim never uses files except [files.read, entry_files.make_durable]

@@ -22,9 +22,11 @@ pub spec fn can_meet(loans: [Balance], quantity: Int, lot_size: Quantity) -> Boo
   }
 }
 
-// Whether the loans can meet a recall of `most` shares, if that's any, but not of one more.
-pub spec fn is_most(most: Int, loans: [Balance], lot_size: Quantity) -> Bool {
-  (most == 0 or can_meet(loans, most, lot_size)) and not can_meet(loans, most + 1, lot_size)
+// Whether `most` is the largest recall that the loans can meet, or 0 if they can meet none. They
+// may have more shares than that, but no recall can be for more than an Int holds.
+pub spec fn is_largest(most: Int, loans: [Balance], lot_size: Quantity) -> Bool {
+  (most == 0 or can_meet(loans, most, lot_size))
+    and (most == Int.max_value() or not can_meet(loans, most + 1, lot_size))
 }
 
 // All that these loans have open and not yet recalled.
@@ -43,11 +45,6 @@ pub spec fn can_meet_all(loans: [Balance], lot_size: Quantity) -> Bool {
         or (loans[older].open - loans[older].recalled) % lot_size == 0
     }
   }
-}
-
-// Like `is_most`, for loans that may have more shares than one recall can be for.
-pub spec fn is_largest(most: Int, loans: [Balance], lot_size: Quantity) -> Bool {
-  is_most(most, loans, lot_size) or (most == Int.max_value() and can_meet(loans, most, lot_size))
 }
 
 pub spec fn has_distinct_ids(loans: [Balance]) -> Bool {
@@ -117,7 +114,7 @@ pub spec fn asks_for_all(allocations: [Allocation], loans: [Balance]) -> Bool {
 // the oldest first.
 pub fn shares_by_age(loans: [Balance], quantity: Quantity, lot_size: Quantity) -> List<Int> {
   claim succeeds == can_meet(loans, quantity, lot_size)
-  claim if fails Shortfall(shortfall) { is_most(shortfall.most, loans, lot_size) }
+  claim if fails Shortfall(shortfall) { is_largest(shortfall.most, loans, lot_size) }
   claim if succeeds { 1 <= result.size <= loans.size and result.sum() == quantity }
   claim if succeeds { result[result.size - 1] > 0 }
   claim if succeeds {
@@ -196,7 +193,7 @@ pub fn allocations_of(loans: [Balance], shares: [Int]) -> List<Allocation> {
 
 pub fn allocate(loans: [Balance], quantity: Quantity, lot_size: Quantity) -> List<Allocation> {
   claim succeeds == can_meet(loans, quantity, lot_size)
-  claim if fails Shortfall(shortfall) { is_most(shortfall.most, loans, lot_size) }
+  claim if fails Shortfall(shortfall) { is_largest(shortfall.most, loans, lot_size) }
   claim if succeeds and has_distinct_ids(loans) { is_lawful(result, loans, quantity, lot_size) }
 
   allocations_of(loans, shares_by_age(loans, quantity, lot_size))

@@ -8,7 +8,7 @@ internal fn Book.allocations_for(self, recall: Recall) -> List<Allocation> fails
   claim succeeds
     == (not @recalls.has(recall.id) and can_meet(loans, recall.quantity, recall.lot_size))
   claim if succeeds { is_lawful(result, loans, recall.quantity, recall.lot_size) }
-  claim if fails :cannot_split(most) { is_most(most, loans, recall.lot_size) }
+  claim if fails :cannot_split(most) { is_largest(most, loans, recall.lot_size) }
   claim if fails Refusal(why) {
     is_true_of_id(why, recall.id, recall, @recalls.get(recall.id)?.recall)
   }

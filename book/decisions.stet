@@ -116,20 +116,15 @@ internal fn Book.check(self, entry: Entry) fails Refusal {
   claim succeeds == @accepts(entry)
   claim if fails Refusal(why) { @is_true_of_id_in(why, entry) }
 
-  match entry {
-    :loan(loan) => if @loans.get(loan.id) is some(recorded) {
-      fail id_taken(loan.id, loan, recorded)
+  is_current = match entry {
+    :loan(loan) => {
+      if @loans.get(loan.id) is some(recorded) { fail id_taken(loan.id, loan, recorded) }
+      true
     }
-    :recall(RecallEntry { recall, allocations }) => if allocations != @allocations_for(recall) {
-      fail :stale
-    }
-    :returned(ReturnEntry { returned, settlements }) => if settlements
-        != @settlements_for(returned) {
-      fail :stale
-    }
-    :withdrawal(WithdrawalEntry { withdrawal, releases }) => if releases
-        != @releases_for(withdrawal) {
-      fail :stale
-    }
+    :recall(RecallEntry { recall, allocations }) => allocations == @allocations_for(recall)
+    :returned(ReturnEntry { returned, settlements }) => settlements == @settlements_for(returned)
+    :withdrawal(WithdrawalEntry { withdrawal, releases }) => releases == @releases_for(withdrawal)
   }
+
+  if not is_current { fail :stale }
 }

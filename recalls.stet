@@ -8,6 +8,8 @@
 
 pub module
 
+part checks
+
 must only panic explicitly
 
 import grants
@@ -75,18 +77,19 @@ pub fn Journal.open(take folder: grants.Writable, mark: Mark = empty_mark) -> Jo
     any entry_files.last_number(_) returned count { result.book.size() == count }
   }
 
-  (book, chain) = open_entries(folder, mark)
+  (book, chain) = replay_and_sync(folder, mark)
   Journal { folder, chain, book }
 }
 
-// All that opening asks of the folder, which a check asks too.
-fn open_entries(folder: grants.Writable, mark: Mark) -> (Book, Chain) {
+// All that opening asks of the folder, which a check asks too. A writer builds on what it has read,
+// so unlike an auditor, it has to make sure that the last entry will survive a power cut.
+fn replay_and_sync(folder: grants.Writable, mark: Mark) -> (Book, Chain) {
   claim if succeeds { result.0.has_had(mark) }
   claim if succeeds {
     any entry_files.last_number(_) returned count { result.0.size() == count }
   }
 
-  (book, chain) = read_entries(folder.readable, (_, _) => {}, mark)
+  (book, chain) = replay_files(folder.readable, (_, _) => {}, mark)
   if book.size() > 0 { entry_files.make_durable(folder, book.size()) }
   (book, chain)
 }
@@ -104,10 +107,11 @@ pub fn replay<E>(
     any entry_files.last_number(_) returned count { result.size() == count }
   }
 
-  read_entries(folder, visit, mark).0
+  replay_files(folder, visit, mark).0
 }
 
-fn read_entries<E>(
+// Rebuilds a book from the first file to the last, and only reads.
+fn replay_files<E>(
   folder: grants.Readable,
   visit: fn(Int, Entry) fails E,
   mark: Mark,
@@ -188,68 +192,6 @@ pub fn Journal.refresh(edit self) fails Damage | io.Error uses files {
 
   // A folder that has gone has no entries either. This comes last, in case it went just now.
   if @book.size() == 0 { entry_files.check_folder(@folder.readable) }
-}
-
-// Catches up, and then reads the whole folder again. It fails as opening it with `mark` would, or
-// else if this journal can't catch up with the entries that `mark` stands for.
-//
-// Once it has failed with Damage, every split, commit and recording makes the same check first,
-// until it passes.
-pub fn Journal.check_mark(edit self, mark: Mark) fails Damage | io.Error uses files {
-  claim if succeeds { @book.has_had(mark) and @book.size() >= mark.size }
-  claim succeeds
-    == (open_entries(mark: mark) returned _ and Journal.refresh returned _ and @book.has_had(mark))
-  claim never uses files except [files.read, entry_files.make_durable]
-
-  // Damage is remembered, and only a mark's own check can lift it.
-  claim if fails Damage(_) { @failed_marks.has(mark) }
-  claim if succeeds { not @failed_marks.has(mark) }
-  claim every other: Mark {
-    if other != mark or fails io.Error(_) {
-      @failed_marks.has(other) == (old @failed_marks).has(other)
-    }
-  }
-
-  {
-    @refresh() catch failure {
-      // Opening finds the first entry at fault, which may be one that was read before.
-      _ = open_entries(@folder, mark)
-      fail failure
-    }
-
-    _ = open_entries(@folder, mark)
-    check_against(@book, mark)
-  } catch Damage(damage) {
-    @failed_marks.push_unique(mark)
-    fail damage
-  }
-
-  @failed_marks.retain(failed => failed != mark)
-}
-
-// Comes before every split, commit and recording. It repeats the checks that have failed, in the
-// order that they did, and catches up.
-fn Journal.get_ready(edit self) fails Damage | io.Error {
-  claim if succeeds {
-    have_passed(old @failed_marks) and Journal.refresh returned _
-  }
-
-  claim @remembers(old @failed_marks)
-
-  for mark in copy @failed_marks { @check_mark(mark) }
-  @refresh()
-}
-
-// Whether each of `marks` has passed a check during this call.
-spec fn have_passed(marks: [Mark]) -> Bool {
-  every mark in marks { Journal.check_mark(mark: mark) returned _ }
-}
-
-// Whether those of `marks` that haven't passed will stop the next call too.
-spec fn Journal.remembers(self, marks: [Mark]) -> Bool {
-  every mark in marks {
-    @failed_marks.has(mark) or Journal.check_mark(mark: mark) returned _
-  }
 }
 
 pub fn Journal.record_loan(edit self, loan: Loan) fails Refusal | Damage | io.Error uses files {

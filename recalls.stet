@@ -54,6 +54,22 @@ pub unique type Journal {
   pub readonly book: Book,
   failed_marks: List<Mark> = [],  // These failed a check with Damage, and haven't passed one since.
 }
+  // A failed check stops every split, commit and recording, by rule 14 of NOTES.md. Each of those
+  // gives an answer only once every failed mark has passed a check during that call.
+  claim every pub method except [refresh, check_mark] {
+    if succeeds or fails Refusal(_) { have_passed(old @failed_marks) }
+  }
+
+  // A call that fails in another way might still have saved an entry. So the marks have to pass,
+  // and the journal has to catch up, before it tries to.
+  claim every pub method except [refresh, check_mark] {
+    before Journal.add(_, _) {
+      Journal.refresh returned _ and have_passed(old @failed_marks)
+    }
+  }
+
+  // However a call ends, the marks that haven't passed will stop the next one too.
+  claim every pub method except [refresh, check_mark] { @remembers(old @failed_marks) }
 
 // A proposed split of a recall, which has to be given to `Journal.commit` or cancelled. It reserves
 // no shares.
@@ -196,12 +212,6 @@ pub fn Journal.refresh(edit self) fails Damage | io.Error uses files {
 
 pub fn Journal.record_loan(edit self, loan: Loan) fails Refusal | Damage | io.Error uses files {
   claim never uses files except [files.read, entry_files.make_durable, Journal.add]
-  claim before Journal.add(_, _) {
-    Journal.refresh returned _ and have_passed(old @failed_marks)
-  }
-
-  claim if succeeds or fails Refusal(_) { have_passed(old @failed_marks) }
-  claim @remembers(old @failed_marks)
   claim if succeeds { @has_recorded(:loan(loan)) }
   claim if succeeds {
     @book.loan(loan.id) == LoanState { loan, open: loan.quantity, recalled: 0 }
@@ -245,8 +255,6 @@ pub fn Journal.split(edit self, recall: Recall) -> Split fails Refusal | Damage 
 
   claim never uses files except [files.read, entry_files.make_durable]
   claim entry_files.save never called
-  claim if succeeds or fails Refusal(_) { have_passed(old @failed_marks) }
-  claim @remembers(old @failed_marks)
 
   @get_ready()
   Split { recall, allocations: @book.allocations_for(recall), is_full: false }
@@ -279,8 +287,6 @@ pub fn Journal.split_full(edit self, full: FullRecall) -> Split fails Refusal | 
 
   claim never uses files except [files.read, entry_files.make_durable]
   claim entry_files.save never called
-  claim if succeeds or fails Refusal(_) { have_passed(old @failed_marks) }
-  claim @remembers(old @failed_marks)
 
   @get_ready()
   RecallEntry { recall, allocations } = @book.full_recall_entry(full)
@@ -294,12 +300,6 @@ pub fn Journal.commit(edit self, take split: Split) fails Refusal | Damage | io.
   spec entry = RecallEntry { recall: old split.recall, allocations: old split.allocations }
 
   claim never uses files except [files.read, entry_files.make_durable, Journal.add]
-  claim before Journal.add(_, _) {
-    Journal.refresh returned _ and have_passed(old @failed_marks)
-  }
-
-  claim if succeeds or fails Refusal(_) { have_passed(old @failed_marks) }
-  claim @remembers(old @failed_marks)
   claim if succeeds { @has_recorded(:recall(entry)) }
   claim if succeeds {
     @book.recall(entry.recall.id) == RecallState {
@@ -351,12 +351,6 @@ pub fn Split.cancel(take self) { Split { .. } = take self }
 pub fn Journal.record_return(edit self, returned: Return) -> List<Settlement>
     fails Refusal | Damage | io.Error uses files {
   claim never uses files except [files.read, entry_files.make_durable, Journal.add]
-  claim before Journal.add(_, _) {
-    Journal.refresh returned _ and have_passed(old @failed_marks)
-  }
-
-  claim if succeeds or fails Refusal(_) { have_passed(old @failed_marks) }
-  claim @remembers(old @failed_marks)
   claim if succeeds {
     @has_recorded(:returned(ReturnEntry { returned, settlements: result }))
   }
@@ -380,12 +374,6 @@ pub fn Journal.record_return(edit self, returned: Return) -> List<Settlement>
 pub fn Journal.record_withdrawal(edit self, withdrawal: Withdrawal) -> List<Release>
     fails Refusal | Damage | io.Error uses files {
   claim never uses files except [files.read, entry_files.make_durable, Journal.add]
-  claim before Journal.add(_, _) {
-    Journal.refresh returned _ and have_passed(old @failed_marks)
-  }
-
-  claim if succeeds or fails Refusal(_) { have_passed(old @failed_marks) }
-  claim @remembers(old @failed_marks)
   claim if succeeds {
     @has_recorded(:withdrawal(WithdrawalEntry { withdrawal, releases: result }))
   }

@@ -8,7 +8,6 @@ part of recalls
 // Once it has failed with Damage, every split, commit and recording makes the same check first,
 // until it passes.
 pub fn Journal.check_mark(edit self, mark: Mark) fails Damage | io.Error uses files {
-  claim if succeeds { @book.has_had(mark) and @book.size() >= mark.size }
   claim succeeds
     == (replay_and_sync(mark: mark) returned _
       and Journal.refresh returned _

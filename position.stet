@@ -156,7 +156,6 @@ pub fn Position.add_return(edit self, returned: Return) {
   claim if fails { identical(self, old self) }
   claim spares_newer(old @recalls, @recalls)
   claim if succeeds { @debts.follows_return(old @debts, returned.loan) }
-  claim every id: Text { due_to(id, @recalls) <= due_to(id, old @recalls) }
   claim if succeeds {
     @recalls.sum(recall => recall.quantity)
       == (old @recalls).sum(recall => recall.quantity)

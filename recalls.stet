@@ -85,10 +85,7 @@ pub unique type Split {
 // The journal has to begin with the entries that `mark` stands for, and may have later ones.
 pub fn Journal.open(take folder: grants.Writable, mark: Mark = empty_mark) -> Journal
     fails Damage | io.Error uses files {
-  claim if succeeds {
-    result.book.has_had(mark) and result.book.size() >= mark.size
-  }
-
+  claim if succeeds { result.book.has_had(mark) }
   claim if succeeds {
     any entry_files.last_number(_) returned count { result.book.size() == count }
   }
@@ -118,7 +115,7 @@ pub fn replay<E>(
   visit: fn(Int, Entry) fails E,
   mark: Mark = empty_mark,
 ) -> Book fails E | Damage | io.Error uses files.read {
-  claim if succeeds { result.has_had(mark) and result.size() >= mark.size }
+  claim if succeeds { result.has_had(mark) }
   claim if succeeds {
     any entry_files.last_number(_) returned count { result.size() == count }
   }

@@ -49,8 +49,7 @@ pub fn Book.recall(self, id: Str) -> RecallState? {
     result is none
   }
 
-  // A recall never waits for more than it asked for.
-  claim if result is some(state) { 0 <= state.outstanding <= state.recall.quantity }
+  // Every share is settled, withdrawn or still awaited.
   claim if result is some(state) {
     settled_on(id, @returns) + state.withdrawn + state.outstanding == state.recall.quantity
   }

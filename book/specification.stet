@@ -3,7 +3,8 @@
 
 part of book
 
-// Whether the book gave this mark at some point, as its entries were applied.
+// Whether the book gave this mark at some point, as its entries were applied. So it has at least
+// `mark.size` of them.
 internal spec fn Book.has_had(self, mark: Mark) -> Bool { @marks.has(mark) }
 
 internal spec fn Book.returned(self, id: Str) -> Return? { @returns.get(id)?.returned }

@@ -20,34 +20,36 @@ Comments in the code cite these by number.
 15. A folder that has gone is never taken for an empty journal.
 
 ## Other rules
-- The oldest loan gives all the whole lots it can, then the next oldest, and so on. A recall isn't spread pro rata.
-- Each security has one queue of recalls. So shares from a borrower who was named only in a newer recall settle the older one. That borrower owes less, and the late borrower still owes in full.
-- No older loan moves to the end to take the odd lot. With lots of 100, an older loan of 150 and a newer one of 100, a recall of 250 is refused, and the refusal says that 200 is the most.
-- A full recall gets no exception for odd lots. With those same loans, it's `:cannot_split(200)`.
-- Shares that nobody recalled settle nothing. They reduce their loan, and the recall waits for the borrowers who were asked.
+These are the ones that neither SPEC.md nor README.md gives.
+
+**Splits**
 - Loans that were opened on the same date are recalled in the order they were recorded.
 - A loan that has less than a lot to give is passed over, unless it can finish the recall.
-- A recall's age is its place in the journal.
-- Each recall gives its own lot size, and the journal doesn't compare it with earlier ones.
-- A return pays off the recalled part of its loan before the rest, and needn't be in whole lots.
-- A return pays its own loan's allocations, the oldest recall's first, whichever recalls it settles. So a settled recall may have unpaid allocations, and a waiting one may have none.
-- A withdrawal takes any number of shares, in whole lots or not, off what its recall still waits for. The recall keeps its place in the queue until that's 0.
-- A withdrawal releases unpaid shares from its recall's last allocation back to the first, and then from the earlier recalls in that security, newest first, whether they're waiting or not.
-- Released shares are like any that were never recalled. No recall is split again, so an older loan may then have whole lots free while a newer one still owes.
-- Loans, recalls, returns and withdrawals each have their own ids, which are compared exactly, and stay taken after a loan closes or a recall is settled or withdrawn. A cancelled or refused id stays free.
-- Securities are compared exactly, as ids are, so `acme` and `ACME` are two securities.
-- A split that's committed late still goes in if the recall would be split the same way now. For a full recall, that means that a full recall would now have the same allocations. Otherwise it's `:stale`, even if none could now be made.
-- A full recall of more shares than an Int holds is refused with `:cannot_split`, and the largest recall that could be met.
-- An entry is never removed or amended. A withdrawal is a new entry, which leaves its recall's quantity and allocations as they were committed, and can't be undone.
-- A file that doesn't follow the entries before it is `Damage` with the fault `:unreadable`. The number is that file's, though an earlier one may be the stranger.
-- Sound entries that aren't the marked ones are `Damage` with the fault `:unreadable` too. A replay stops there, before it visits the mark's last entry.
-- If one marked entry is damaged and a later one is absent, the earlier fault is reported.
-- If several checks have failed and still would, a call fails as the one that failed first would.
-- A failed check is forgotten once it passes, whether the caller or a later call repeats it. Damage after that needs a new check to stop the journal.
+- No older loan moves to the end to take the odd lot. With lots of 100, an older loan of 150 and a newer one of 100, a recall of 250 is `:cannot_split(200)`.
+- A split that's committed late still goes in if the recall would be split the same way now. If a recall that gave a quantity can no longer be met, the commit is `:cannot_split`, but a full recall's is `:stale`.
+- A full recall of more shares than an Int holds is `:cannot_split`, with the largest recall that could be met.
+
+**Returns and withdrawals**
+- A recall's age is its place in the journal. One that's withdrawn in part keeps that place.
+- Neither a return nor a withdrawal has to be in whole lots.
+- No recall is split again after a withdrawal, so an older loan may then have whole lots free while a newer one still owes.
+
+**Ids**
+- Loans, recalls, returns and withdrawals each have their own ids. An id stays taken after its loan closes or its recall is settled or withdrawn, and a cancelled or refused one stays free.
+
+**Damage**
+- A file that doesn't follow the entries before it is `:unreadable`. The number is that file's, though an earlier one may be the stranger.
+- Sound entries that aren't the marked ones are `:unreadable` too. A replay stops there, before it visits the mark's last entry.
+- A stored entry that repeats an id is `:against_rules`, whether or not its other fields are the same.
+- A link to nothing in an entry's place is `:missing`.
+- Any file whose name is in the entries' range is taken for one, whatever it holds. So a stray 000000000009.json makes opening report the first absent entry before it.
+
+**Marks**
 - A mark has to be given exactly as it was printed, with no spaces or line break around it.
 - The mark of an empty journal fits every journal.
-- A stored entry that repeats an id is `Damage` with the fault `:against_rules`, whether or not its other fields are the same.
-- A link to nothing in an entry's place is `Damage` with the fault `:missing`.
-- Any file whose name is in the entries' range is taken for one, whatever it holds. So a stray 000000000009.json makes opening report the first absent entry before it.
+- If several checks have failed and still would, a call fails as the one that failed first would.
+- A failed check is forgotten once it passes, whether the caller or a later call repeats it. Damage after that needs a new check to stop the journal.
+
+**Later versions**
 - Replay works out each split, settlement and release again, and refuses an entry that differs. So a change to those rules has to keep the old ones for old entries.
-- Callers keep marks, so the same entries have to keep the same mark. It's worked out from each entry's JSON as this package would write it.
+- Callers keep marks, so the same entries have to keep the same mark, in either file format. It's worked out from each entry's JSON as this package would write it.
